@@ -1,0 +1,17 @@
+# Notes
+
+## Open questions about the spec
+- **How often is "often"?** A count alone links salt to everything, which is the hairball that the spec wants to avoid. So a pair qualifies if it shares enough recipes (`--together`), and those are a large enough part of the recipes that use either one (`--overlap`). With `--overlap 0`, only the count matters.
+- **Is it one filled cell for each pairing, or two?** A grid has the same ingredients down and across, so a pairing fills its cell on both sides of the diagonal. A row or a column can then be read by itself.
+- **Does every dense group have to become a grid?** The spec says "only if". Dense groups can overlap, and an ingredient is drawn once, so the search picks among them and may miss one. Its pairings are then curves.
+- **Are "tomato" and "tomatoes" one ingredient?** Not here. Plurals, synonyms and amounts aren't understood.
+
+## Rules that must always hold
+1. Every pairing that qualifies is on my poster, inside a grid or as a curve, and never both. No other pairing is.
+2. A grid is never less dense than I asked for.
+3. An ingredient that I list twice in one recipe counts once.
+4. A curve meets the row or the column of its own ingredient, at both ends.
+5. Nothing is hidden: no grid or name covers another, and no curve runs through one.
+6. Saving a poster never destroys my recipes.
+
+## Other rules

@@ -3,13 +3,18 @@ import cli
 import io
 import system
 import ./cookbook { BadLine, Cookbook }
+import ./pairings { Percent, RecipeCount, Threshold }
 
-// Lists the ingredients of some recipes.
+// Lists the ingredients that often appear together.
 data Options {
-  files: List<cli.File>,  // recipes, one to a line (default: standard input)
+  files: List<cli.File>,      // recipes, one to a line (default: standard input)
+  together: RecipeCount = 3,  // a pair has to share at least N recipes
+  overlap: Percent = 20,      // and at least this part of the recipes that use either one
 }
 
-Options is cli.Cli { files as "FILE" }
+Options is cli.Cli {
+  files as "FILE", together as "-n --together N", overlap as "--overlap PERCENT"
+}
 
 type Failure { exit_code: u8, message: Text }
 
@@ -33,7 +38,11 @@ fn run(options: Options) {
   if options.files.is_empty() { add_recipes(edit book, none) }
   for file in options.files { add_recipes(edit book, file) }
 
-  for name in book.names { Console.print(name) }
+  threshold = Threshold { together: options.together, overlap: options.overlap }
+  found = pairings.find(book.recipes, book.names.size, threshold)
+  for pairing in found {
+    Console.print("{book.names[pairing.first]} + {book.names[pairing.second]}")
+  }
 }
 
 fn main() -> u8 {

@@ -1,0 +1,78 @@
+// Decides which clusters become grids, and so which pairings are cells and which are curves.
+import ./cookbook { Ingredient }
+import ./pairings { Pairing, Percent }
+import ./rows { arrange }
+
+// The columns are the same as the rows, in the same order.
+pub data Grid { rows: List<Ingredient>, cells: List<Pairing> }
+
+pub data Diagram { grids: List<Grid>, curves: List<Pairing> }
+
+// A grid of two would only be a bulky way to draw one curve.
+const min_grid_size = 3
+
+pub fn possible_pairings(size: Int) -> Int { size * (size - 1) / 2 }
+
+spec fn Diagram.times_shown(self, pairing: Pairing) -> Int {
+  @grids.sum(grid => grid.cells.count(cell => cell == pairing))
+    + @curves.count(curve => curve == pairing)
+}
+
+spec fn Grid.has_place_for(self, pairing: Pairing) -> Bool {
+  @rows.has(pairing.first) and @rows.has(pairing.second)
+}
+
+// Each pairing fills two of the cells that are off the diagonal.
+spec fn Grid.is_filled_to(self, density: Percent) -> Bool {
+  100 * 2 * @cells.size >= density * (@rows.size * @rows.size - @rows.size)
+}
+
+// `cluster_of` gives each ingredient's cluster, numbered from 0. The claims hold whatever it says.
+pub fn Diagram.new(pairings: [Pairing], cluster_of: [Int], density: Percent) -> Diagram {
+  // No pairing is lost, repeated or made up.
+  claim every pairing: Pairing {
+    result.times_shown(pairing) == pairings.count(each => each == pairing)
+  }
+
+  // A grid has a place for each of its cells, and for none of the curves.
+  claim every grid in result.grids {
+    every cell in grid.cells { grid.has_place_for(cell) }
+  }
+
+  claim every grid in result.grids {
+    every curve in result.curves { not grid.has_place_for(curve) }
+  }
+
+  claim every grid in result.grids { grid.is_filled_to(density) }
+
+  var diagram = Diagram { grids: [], curves: pairings }
+  last_cluster = cluster_of.max() else return diagram
+  for cluster in 0..last_cluster + 1 {
+    var rows = members(cluster_of, cluster)
+    if rows.size < min_grid_size { continue }
+
+    cells = diagram.curves.filter(pairing => is_inside(pairing, cluster_of, cluster))
+    if 100 * cells.size < density * possible_pairings(rows.size) { continue }
+
+    arrange(edit rows, cells)
+    diagram.curves.retain(pairing => not is_inside(pairing, cluster_of, cluster))
+    diagram.grids.push(Grid { rows, cells })
+  }
+
+  diagram
+}
+
+fn members(cluster_of: [Int], cluster: Int) -> List<Ingredient> {
+  claim every each: Ingredient { result.has(each) == (cluster_of.get(each) == cluster) }
+
+  var found = List<Ingredient>()
+  for ingredient, its_cluster in cluster_of {
+    if its_cluster == cluster { found.push(ingredient) }
+  }
+
+  found
+}
+
+fn is_inside(pairing: Pairing, cluster_of: [Int], cluster: Int) -> Bool {
+  cluster_of.get(pairing.first) == cluster and cluster_of.get(pairing.second) == cluster
+}

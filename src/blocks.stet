@@ -1,0 +1,95 @@
+// The shapes on the poster, and the places where curves meet them.
+//
+// A grid is drawn on a square card, with names left of its rows and above its columns. Each row and
+// column runs the whole way across the card, so a curve can meet it on any of the four sides. An
+// ingredient that's in no grid is a tag: one row, with only its name.
+import ./cookbook { Ingredient }
+import ./diagram { Diagram }
+import ./geometry { Point, Rect, point }
+import ./lettering { text_width }
+
+pub const cell_size = 22
+pub const name_size = 13
+pub const name_padding = 9
+
+// The corner between the two sets of names has to hold the grid's density.
+const min_name_band = 72
+
+pub data Block { rows: List<Ingredient>, name_band: Int }
+
+// Where an ingredient is drawn.
+pub data Seat { block: Int, row: Int }
+
+// The two ends of a curve.
+pub data Link { from: Seat, to: Seat }
+
+// The blocks start with the diagram's grids, and the links are its curves, both in order.
+pub data Parts { blocks: List<Block>, links: List<Link> }
+
+pub table Side | outward_x: Int | outward_y: Int {
+  left         | -1             | 0
+  right        | 1              | 0
+  top          | 0              | -1
+  bottom       | 0              | 1
+}
+
+// A point on a block's edge, and the direction in which a curve leaves it.
+pub data Anchor { at: Point, outward: Point }
+
+pub fn Parts.new(diagram: Diagram, names: [Text]) -> Parts {
+  var blocks = diagram.grids.map(grid => Block(grid.rows, names)), seats = Map<Ingredient, Seat>()
+  for block, grid in diagram.grids {
+    for row, ingredient in grid.rows { seats[ingredient] = Seat { block, row } }
+  }
+
+  for curve in diagram.curves {
+    for ingredient in [curve.first, curve.second] {
+      if seats.has(ingredient) { continue }
+      seats[ingredient] = Seat { block: blocks.size, row: 0 }
+      blocks.push(Block([ingredient], names))
+    }
+  }
+
+  links = diagram.curves.map(curve => Link { from: seats[curve.first], to: seats[curve.second] })
+  Parts { blocks, links }
+}
+
+fn Block.new(rows: [Ingredient], names: [Text]) -> Block {
+  var name_band = if rows.size == 1 { cell_size } else { min_name_band }
+  for ingredient in rows {
+    name_band = max(name_band, text_width(names[ingredient], name_size) + 2 * name_padding)
+  }
+
+  Block { rows, name_band }
+}
+
+pub fn Block.is_tag(self) -> Bool { @rows.size == 1 }
+
+// How far a grid's row is from the top of its card, and that column from the left.
+pub fn Block.offset(self, row: Int) -> Int { @name_band + row * cell_size }
+
+// The block's box, at the origin.
+pub fn Block.outline(self) -> Rect {
+  if @is_tag() {
+    return Rect { left: 0, top: 0, right: @name_band, bottom: cell_size }
+  }
+
+  side = @offset(@rows.size)
+  Rect { left: 0, top: 0, right: side, bottom: side }
+}
+
+pub fn Block.anchor(self, box: Rect, row: Int, side: Side) -> Anchor {
+  middle = @offset(row) + cell_size / 2
+  (across, down) = if @is_tag() { (box.width() / 2, box.height() / 2) } else { (middle, middle) }
+  at = match side {
+    :left => point(box.left, box.top + down)
+    :right => point(box.right, box.top + down)
+    :top => point(box.left + across, box.top)
+    :bottom => point(box.left + across, box.bottom)
+  }
+
+  Anchor { at, outward: point(side.outward_x, side.outward_y) }
+}
+
+// The point that's this far straight out from the anchor.
+pub fn Anchor.ahead(self, distance: Int) -> Point { @at + @outward.scale(F64(distance)) }

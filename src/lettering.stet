@@ -1,0 +1,29 @@
+// Estimates how wide a text will be, since an SVG's viewer chooses the font.
+import unicode
+
+// Helvetica's and Arial's widths from ' ' to '~', in thousandths of the font's size.
+const ascii_widths = [
+  278, 278, 355, 556, 556, 889, 667, 191, 333, 333, 389, 584, 278, 333, 278, 278,
+  556, 556, 556, 556, 556, 556, 556, 556, 556, 556, 278, 278, 584, 584, 584, 556,
+  1015, 667, 667, 722, 722, 667, 611, 778, 722, 278, 500, 667, 556, 833, 722, 778,
+  667, 778, 722, 667, 611, 722, 667, 944, 667, 667, 611, 278, 278, 278, 469, 556,
+  333, 556, 556, 500, 556, 556, 278, 556, 556, 222, 222, 500, 222, 833, 556, 556,
+  556, 556, 333, 500, 278, 556, 500, 722, 500, 500, 500, 334, 260, 334, 584,
+]
+
+// For each terminal column of any other character. It errs on the wide side.
+const other_width = 700
+
+pub fn text_width(text: Str, font_size: Int) -> Int {
+  var thousandths = 0
+  unaccented = unicode.nfd(text)
+  for c in unaccented.chars {
+    thousandths += (ascii_widths.get(Int(c) - 32) else (other_width * unicode.char_width(c)))
+  }
+
+  (thousandths * font_size).ceil_div(1000)
+}
+
+expect text_width("jalapeño", 13) == text_width("jalapeno", 13)
+expect text_width("dill", 100) == 123
+expect text_width("豆腐", 10) >= 20

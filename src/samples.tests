@@ -1,5 +1,8 @@
 // Networks of pairings, for the tests of several modules.
 import random
+import ./blocks { Parts }
+import ./clusters
+import ./diagram { Diagram }
 import ./pairings { Pairing, Percent }
 
 pub type IngredientCount = Int where 0 <= it <= 14
@@ -30,4 +33,10 @@ pub fn Network.pairings(self) -> List<Pairing> {
   }
 
   found
+}
+
+pub fn Network.parts(self, density: Percent) -> Parts {
+  found = @pairings()
+  names = List.filled_by(@size, each => "name{"x".repeat(each)}")
+  Parts(Diagram(found, clusters.propose(found, @size, density), density), names)
 }

@@ -1,0 +1,200 @@
+// Places the blocks by simulated annealing, so that curves are short and the poster is compact.
+import arrays
+import random { Rng }
+import ./blocks { Link, Parts, Seat, Side }
+import ./geometry { Point, Rect }
+
+// The least space between two blocks. Curves pass through it.
+pub const gap = 48
+
+fn are_apart(one: Rect, other: Rect) -> Bool {
+  one.right + gap <= other.left
+    or other.right + gap <= one.left
+    or one.bottom + gap <= other.top
+    or other.bottom + gap <= one.top
+}
+
+// A box for each block.
+pub type Placement { pub readonly boxes: List<Rect> }
+  claim every i in 0..@boxes.size {
+    every j in 0..i { have_room_between(@boxes[i], @boxes[j]) }
+  }
+
+spec fn have_room_between(one: Rect, other: Rect) -> Bool {
+  across = max(one.left, other.left) - min(one.right, other.right)
+  down = max(one.top, other.top) - min(one.bottom, other.bottom)
+  max(across, down) >= gap
+}
+
+fn Placement.in_a_row(outlines: [Rect]) -> Placement {
+  var boxes = List<Rect>(), left = 0
+  for outline in outlines {
+    box = outline.moved_to(left, 0)
+    boxes.push(box)
+    left = max(left, box.right + gap)
+  }
+
+  Placement { boxes }
+}
+
+// A proposal to move two blocks at once. To move one, it names the same block twice.
+type Move { block: Size, box: Rect, other: Size, other_box: Rect }
+
+fn Placement.apply_if_free(edit self, move: Move) {
+  if move.block != move.other and not are_apart(move.box, move.other_box) { return }
+  for block, box in @boxes {
+    if block == move.block or block == move.other { continue }
+    if not are_apart(box, move.box) or not are_apart(box, move.other_box) { return }
+  }
+
+  @boxes[move.block] = move.box
+  @boxes[move.other] = move.other_box
+}
+
+// Roughly how many blocks and links may be scored in all.
+const effort = 6_000_000
+const hottest = 600.0
+const coldest = 0.5
+
+// The same parts always get the same places.
+pub fn place(parts: Parts) -> Placement {
+  costs = Costs(parts)
+
+  // A small poster can afford several long tries, and a huge one gets a single short one.
+  affordable_sweeps = effort / (1 + parts.blocks.size + parts.links.size)
+  sweeps = min(affordable_sweeps, 100 * parts.blocks.size).clamp(200, 4000)
+  tries = min(affordable_sweeps / sweeps, parts.blocks.size / 3).clamp(1, 12)
+  placements = List.filled_by(tries, seed => anneal(costs, random.new(seed), sweeps))
+  placements.min_by(placement => costs.total(placement.boxes))
+    else panic("there's at least one try")
+}
+
+fn anneal(costs: Costs, take rng: Rng, sweeps: Int) -> Placement {
+  var placement = Placement.in_a_row(costs.parts.blocks.map(block => block.outline()))
+  for sweep in 0..sweeps {
+    temperature = hottest * (coldest / hottest).pow(F64(sweep) / F64(sweeps))
+    for block in 0..placement.boxes.size {
+      move = propose(placement.boxes, block, costs.links_from[block], edit rng)
+      allowance = -temperature * (1.0 - rng.float()).ln()
+      if costs.change(placement.boxes, move) <= allowance { placement.apply_if_free(move) }
+    }
+  }
+
+  placement
+}
+
+fn propose(boxes: [Rect], block: Size, links: [Link], edit rng: Rng) -> Move {
+  box = boxes[block]
+  other = Size(rng.below(boxes.size))
+  if rng.chance(0.1) {
+    return Move {
+      block,
+      box: centered_on(box, boxes[other]),
+      other,
+      other_box: centered_on(boxes[other], box),
+    }
+  }
+
+  moved = if rng.chance(0.6) {
+    reach = 1 << rng.between(1, 7)
+    box.moved_to(box.left + rng.between(-reach, reach), box.top + rng.between(-reach, reach))
+  } else if rng.chance(0.6) and rng.choice(links) is some(link) {
+    beside(box, boxes[link.to.block], edit rng)
+  } else {
+    beside(box, boxes[other], edit rng)
+  }
+
+  Move { block, box: moved, other: block, other_box: moved }
+}
+
+fn centered_on(box: Rect, target: Rect) -> Rect {
+  box.moved_to(
+    target.left + (target.width() - box.width()) / 2,
+    target.top + (target.height() - box.height()) / 2,
+  )
+}
+
+// Moves the box to somewhere along one side of its neighbor.
+fn beside(box: Rect, neighbor: Rect, edit rng: Rng) -> Rect {
+  around = neighbor.grown(gap)
+  leftmost = around.left - box.width()
+  topmost = around.top - box.height()
+  match Side.all[rng.below(4)] {
+    :left => box.moved_to(leftmost, rng.between(topmost, around.bottom))
+    :right => box.moved_to(around.right, rng.between(topmost, around.bottom))
+    :top => box.moved_to(rng.between(leftmost, around.right), topmost)
+    :bottom => box.moved_to(rng.between(leftmost, around.right), around.bottom)
+  }
+}
+
+// Scores placements. Lower is better, and the unit is about one unit of a curve's length.
+type Costs { parts: Parts, links_from: List<List<Link>>, radius: F64 }
+
+fn Costs.new(parts: Parts) -> Costs {
+  var links_from = List.filled(parts.blocks.size, List<Link>())
+  for link in parts.links {
+    links_from[link.from.block].push(link)
+    links_from[link.to.block].push(Link { from: link.to, to: link.from })
+  }
+
+  area = parts.blocks.sum(block => footprint(block.outline()))
+  Costs { parts, links_from, radius: area.sqrt() / 2.0 }
+}
+
+fn footprint(box: Rect) -> F64 { F64(box.width() + gap) * F64(box.height() + gap) }
+
+fn Costs.total(self, boxes: [Rect]) -> F64 {
+  boxes.sum(box => @of_position(box))
+    + @parts.links.sum(link => @of_link(link, boxes[link.from.block], boxes[link.to.block]))
+}
+
+fn Costs.change(self, boxes: [Rect], move: Move) -> F64 {
+  var change = @of_position(move.box) - @of_position(boxes[move.block])
+  for link in @links_from[move.block] { change += @change_of_link(link, boxes, move) }
+  if move.other == move.block { return change }
+
+  change += @of_position(move.other_box) - @of_position(boxes[move.other])
+  for link in @links_from[move.other] {
+    if link.to.block != move.block { change += @change_of_link(link, boxes, move) }
+  }
+
+  change
+}
+
+fn Costs.change_of_link(self, link: Link, boxes: [Rect], move: Move) -> F64 {
+  @of_link(link, move.box_of(link.from.block, boxes), move.box_of(link.to.block, boxes))
+    - @of_link(link, boxes[link.from.block], boxes[link.to.block])
+}
+
+fn Move.box_of(self, block: Int, boxes: [Rect]) -> Rect {
+  if block == @block { @box } else if block == @other { @other_box } else { boxes[block] }
+}
+
+// Fourth powers hardly pull on blocks near the middle, and gather the rest into a rounded
+// rectangle.
+fn Costs.of_position(self, box: Rect) -> F64 {
+  center = box.center().scale(1.0 / @radius)
+  0.25 * footprint(box).sqrt() * ((center.x / 1.2).powi(4) + (center.y * 1.2).powi(4))
+}
+
+// One long curve is worse than two of half its length.
+fn Costs.of_link(self, link: Link, from: Rect, to: Rect) -> F64 {
+  starts = @exits(link.from, from)
+  ends = @exits(link.to, to)
+  var squared = F64.infinity()
+  for start in starts {
+    for end in ends {
+      distance = (end - start).length_squared()
+      if distance < squared { squared = distance }
+    }
+  }
+
+  squared.sqrt() + squared / (2.0 * @radius)
+}
+
+fn Costs.exits(self, seat: Seat, box: Rect) -> [Point; 4] {
+  arrays.map(
+    Side.all,
+    side => @parts.blocks[seat.block].anchor(box, seat.row, side).ahead(gap * 2 / 3),
+  )
+}

@@ -57,6 +57,11 @@ pub fn Rect.blocks_curve(self, curve: Bezier) -> Bool {
   @blocks_curve(first) or @blocks_curve(second)
 }
 
+// Whether the point is within this distance of the box, both across and down.
+pub fn Rect.is_near(self, at: Point, distance: F64) -> Bool {
+  @overlaps(at - vec2(distance, distance), at + vec2(distance, distance))
+}
+
 fn Rect.overlaps(self, low: Point, high: Point) -> Bool {
   low.x < F64(@right) and F64(@left) < high.x and low.y < F64(@bottom) and F64(@top) < high.y
 }

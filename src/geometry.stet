@@ -72,6 +72,14 @@ pub fn Bezier.line(start: Point, end: Point) -> Bezier {
   Bezier { start, start_handle: start, end_handle: end, end }
 }
 
+// `along` runs from 0 at the start to 1 at the end.
+pub fn Bezier.point_at(self, along: F64) -> Point {
+  between = @start_handle.mix(@end_handle, along)
+  before = @start.mix(@start_handle, along).mix(between, along)
+  after = between.mix(@end_handle.mix(@end, along), along)
+  before.mix(after, along)
+}
+
 // The top left and bottom right of a box that the whole curve lies in.
 pub fn Bezier.bounds(self) -> (Point, Point) {
   low = @start.min(@start_handle).min(@end_handle).min(@end)

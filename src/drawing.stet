@@ -1,0 +1,128 @@
+// Draws one grid, tag or curve as SVG.
+import markup
+import ./blocks { Block, cell_size, name_padding }
+import ./diagram { possible_pairings }
+import ./geometry { Point, Rect }
+import ./pairings { Pairing }
+import ./routes { Route }
+
+pub const paper = "#fdfaf3"
+pub const text_color = "#2e2925"
+pub const neutral = "#857b70"
+
+const inks: List<Text> = [
+  "#b8392a", "#1f6f9c", "#47792a", "#a86400", "#7a4a9e",
+  "#0d7a72", "#b03a72", "#7d5233", "#4153ab", "#6f7014",
+]
+
+pub fn grid_ink(grid: Int) -> Text { inks[grid % inks.size] }
+
+// `most_recipes` is the largest count of any pairing, which gets the darkest cell or widest curve.
+pub data Pen { names: [Text], most_recipes: Int }
+
+// From 0 to 1.
+fn Pen.strength(self, recipes: Int) -> F64 { F64(recipes) / F64(@most_recipes) }
+
+pub fn Pen.stroke_width(self, recipes: Int) -> Text { (0.8 + 3.6 * @strength(recipes)).to_fixed(1) }
+
+fn Pen.tooltip(self, pairing: Pairing) -> Html {
+  recipes = pairing.recipes.with_noun("recipe", "recipes")
+  "<title>{@names[pairing.first]} + {@names[pairing.second]}: {recipes}</title>"
+}
+
+pub fn Pen.grid(self, block: Block, cells: [Pairing], box: Rect, ink: Str) -> Html {
+  side = box.width()
+  band = block.name_band
+  var stripes = List<Html>(), rules = "", labels = List<Html>(), offset_of = Map<Int, Int>()
+  for row, ingredient in block.rows {
+    at = block.offset(row)
+    offset_of[ingredient] = at
+    rules.add("M{band} {at}H{side}M{at} {band}V{side}")
+    if row % 2 == 0 {
+      stripes.push("<rect x='0' y='{at}' width='{band}' height='{cell_size}'/>")
+      stripes.push("<rect x='{at}' y='0' width='{cell_size}' height='{band}'/>")
+    }
+
+    baseline = at + cell_size / 2 + 4
+    near_grid = band - name_padding
+    labels.push("""
+      <text class='row' x='{near_grid}' y='{baseline}' text-anchor='end'>{@names[ingredient]}</text>
+      <text class='column' x='{-near_grid}' y='{baseline}' transform='rotate(-90)'>{@names[ingredient]}</text>
+
+      """)
+  }
+
+  var filled = List<Html>()
+  for pairing in cells {
+    one = offset_of[pairing.first]
+    other = offset_of[pairing.second]
+    above = @cell(one, other, pairing.recipes, ink)
+    below = @cell(other, one, pairing.recipes, ink)
+    filled.push("<g class='cells'>{@tooltip(pairing)}{above}{below}</g>\n")
+  }
+
+  """
+    <g class='grid' transform='translate({box.left} {box.top})'>
+    <rect width='{side}' height='{side}' fill='white'/>
+    <path d='M0 0H{side}V{band}H{band}V{side}H0Z' fill='{ink}' fill-opacity='0.06'/>
+    <g fill='{ink}' fill-opacity='0.1'>{stripes}</g>
+    <path d='{rules}' fill='none' stroke='{ink}' stroke-opacity='0.18'/>
+    <path d='M{band} {band}L{side} {side}' stroke='{ink}' stroke-opacity='0.3'/>
+    {density_label(block, cells.size, ink)}
+    {labels}{filled}<rect width='{side}' height='{side}' rx='2' fill='none' stroke='{ink}' stroke-width='1.2'/>
+    </g>
+
+    """
+}
+
+fn density_label(block: Block, filled: Int, ink: Str) -> Html {
+  possible = possible_pairings(block.rows.size)
+  middle = block.name_band / 2
+  """
+    <g text-anchor='middle' fill='{ink}'>
+    <text x='{middle}' y='{middle + 1}' font-size='22' font-weight='bold'>{100 * filled / possible}%</text>
+    <text x='{middle}' y='{middle + 16}' font-size='10'>{filled} of {possible}</text>
+    </g>
+    """
+}
+
+// A filled cell shows its count, as long as that fits.
+pub fn Pen.cell(self, left: Int, top: Int, recipes: Int, ink: Str) -> Html {
+  opacity = 0.25 + 0.75 * @strength(recipes)
+  digit_color = if opacity > 0.72 { "white" } else { text_color }
+  count: Html = if recipes < 1000 {
+    "<text x='{left + cell_size / 2}' y='{top + 15}' font-size='10' text-anchor='middle' fill='{digit_color}'>{recipes}</text>"
+  } else {
+    ""
+  }
+
+  "<rect x='{left + 1}' y='{top + 1}' width='{cell_size - 2}' height='{cell_size - 2}' rx='3' fill='{ink}' fill-opacity='{opacity.to_fixed(2)}'/>{count}"
+}
+
+pub fn Pen.tag(self, block: Block, box: Rect) -> Html {
+  """
+    <g class='tag' transform='translate({box.left} {box.top})'>
+    <rect width='{box.width()}' height='{cell_size}' rx='{cell_size / 2}' fill='white' stroke='{neutral}'/>
+    <text x='{box.width() / 2}' y='{cell_size / 2 + 4}' text-anchor='middle'>{@names[block.rows[0]]}</text>
+    </g>
+
+    """
+}
+
+pub fn Pen.curve(self, pairing: Pairing, route: Route, ink: Str) -> Html {
+  var course = "M{coordinates(route.from)}"
+  for piece in route.pieces {
+    course.add(
+      " C{coordinates(piece.start_handle)} {coordinates(piece.end_handle)} {coordinates(piece.end)}"
+    )
+  }
+
+  "<path class='curve' d='{course}' stroke='{ink}' stroke-width='{@stroke_width(pairing.recipes)}'>{@tooltip(pairing)}</path>\n"
+}
+
+// Marks the place where a curve meets a block.
+pub fn dot(at: Point, ink: Str) -> Html {
+  "<circle cx='{at.x.to_fixed(0)}' cy='{at.y.to_fixed(0)}' r='3.5' fill='{ink}'/>\n"
+}
+
+fn coordinates(at: Point) -> Text { "{at.x.to_fixed(1)},{at.y.to_fixed(1)}" }

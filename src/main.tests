@@ -20,3 +20,20 @@ test "input that can't be used is named, and nothing is printed" with scenarios 
       == refusal(1, "bad, line 2: {cookbook.Problem.no_ingredients.message}")
   })
 }
+
+test "the heading counts what's drawn" with scenarios {
+  with_tool(() => {
+    poster = run_command("pesto pesto pesto --title Ours").stdout
+    expect poster.contains(">Ours</text>")
+    expect poster.contains(
+      "3 recipes · 3 of 3 ingredients paired · 3 pairings in 1 grid · 0 curves"
+    )
+  })
+}
+
+test "a poster with no pairings says so" with scenarios {
+  with_tool(() => {
+    result = run_command(each("", "pesto"))
+    expect result.exit_code == 0 and result.stdout.contains("No two ingredients")
+  })
+}

@@ -19,9 +19,8 @@ expect_text() {
 }
 
 printf 'a, b\na, b\nb, a\n' > in
-printf 'a + b\n' > expected
 expect_exit 0 "$PROGRAM" in
-diff expected out
+expect_text out 'a + b: 3 recipes'
 
 expect_exit 2 "$PROGRAM" missing
 expect_text err 'no such file or folder'

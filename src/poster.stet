@@ -1,0 +1,145 @@
+// Lays out a diagram, and puts it on a page with a heading and a key.
+import markup
+import ./blocks { Parts, cell_size, name_size }
+import ./cookbook { Cookbook }
+import ./diagram { Diagram }
+import ./drawing { Pen, dot, grid_ink, neutral, paper, text_color }
+import ./geometry { Rect }
+import ./lettering { text_width }
+import ./pairings { Percent, Threshold }
+import ./placement
+import ./routes { Route }
+
+// The choices that the poster tells its reader about.
+pub data Caption { title: Str, threshold: Threshold, density: Percent }
+
+const margin = 56
+const min_text_width = 780
+const title_size = 40
+const heading_height = 150
+const key_height = 140
+
+// The part of the page between the heading and the key.
+type Figure { shapes: Html, bounds: Rect }
+
+pub fn render(book: Cookbook, diagram: Diagram, caption: Caption) -> Text {
+  counts = (diagram.grids.flat_map(grid => copy grid.cells) + diagram.curves).map(
+    pairing => pairing.recipes
+  )
+  fewest = counts.min() else caption.threshold.together
+  pen = Pen { names: book.names, most_recipes: counts.max() else fewest }
+  parts = Parts(diagram, book.names)
+  figure = if counts.is_empty() { empty_figure() } else { draw_figure(diagram, parts, pen) }
+
+  summary = [
+    book.recipes.size.with_noun("recipe", "recipes"),
+    "{parts.blocks.sum(block => block.rows.size)} of {book.names.size} ingredients paired",
+    "{(counts.size - diagram.curves.size).with_noun("pairing", "pairings")} in {diagram.grids.size.with_noun("grid", "grids")}",
+    diagram.curves.size.with_noun("curve", "curves"),
+  ].join(" · ")
+
+  inner_width =
+    max(max(figure.bounds.width(), min_text_width), text_width(caption.title, title_size))
+  width = inner_width + 2 * margin
+  key_top = heading_height + figure.bounds.height() + 28
+  height = key_top + key_height
+  shift_x = (width - figure.bounds.width()) / 2 - figure.bounds.left
+  page: Html = """
+    <svg xmlns='http://www.w3.org/2000/svg' width='{width}' height='{height}' viewBox='0 0 {width} {height}' font-family='Helvetica, Arial, Liberation Sans, sans-serif' font-size='{name_size}' fill='{text_color}'>
+    <title>{caption.title}</title>
+    <rect width='{width}' height='{height}' fill='{paper}'/>
+    <text x='{margin}' y='78' font-size='{title_size}'>{caption.title}</text>
+    <text x='{margin}' y='106' font-size='16' fill='{neutral}'>{summary}</text>
+    <path d='M{margin} 124h{inner_width}M{margin} {key_top}h{inner_width}' stroke='{neutral}' stroke-opacity='0.4'/>
+    <g class='figure' transform='translate({shift_x} {heading_height - figure.bounds.top})'>
+    {figure.shapes}
+    </g>
+    <g transform='translate({margin} {key_top + 20})'>
+    {draw_key(pen, fewest, caption)}
+    </g>
+    </svg>
+
+    """
+  page.xml()
+}
+
+fn draw_figure(diagram: Diagram, parts: Parts, pen: Pen) -> Figure {
+  placed = placement.place(parts)
+  var bounds = placed.boxes[0], cards = List<Html>(), inks = List<Text>()
+  for number, block in parts.blocks {
+    box = placed.boxes[number]
+    bounds = bounds.union(box)
+    if block.is_tag() {
+      inks.push(neutral)
+      cards.push(pen.tag(block, box))
+    } else {
+      inks.push(grid_ink(number))
+      cards.push(pen.grid(block, diagram.grids[number].cells, box, inks[number]))
+    }
+  }
+
+  var curves = List<Html>(), dots = List<Html>()
+  for number, route in routes.plan(parts, placed) {
+    link = parts.links[number]
+    bounds = including_route(bounds, route)
+
+    // Grids come before tags, so a curve only has no grid's color if it joins two tags.
+    curves.push(pen.curve(diagram.curves[number], route, inks[min(link.from.block, link.to.block)]))
+    dots.push(dot(route.from, inks[link.from.block]))
+    dots.push(dot(route.to, inks[link.to.block]))
+  }
+
+  shapes: Html = """
+    <g fill='none' stroke-opacity='0.75' stroke-linejoin='round'>
+    {curves}</g>
+    {cards}<g stroke='{paper}'>
+    {dots}</g>
+    """
+  Figure { shapes, bounds }
+}
+
+fn including_route(bounds: Rect, route: Route) -> Rect {
+  var wider = bounds
+  for piece in route.pieces {
+    (low, high) = piece.bounds()
+    wider = wider.union(Rect {
+      left: whole(low.x),
+      top: whole(low.y),
+      right: whole(high.x),
+      bottom: whole(high.y),
+    })
+  }
+
+  wider
+}
+
+fn whole(coordinate: F64) -> Int { coordinate.round().to_int() else panic("a curve is finite") }
+
+fn empty_figure() -> Figure {
+  Figure {
+    shapes: "<text y='66' font-size='20' text-anchor='middle'>No two ingredients appear together often enough.</text>",
+    bounds: Rect { left: -250, top: 0, right: 250, bottom: 120 },
+  }
+}
+
+fn draw_key(pen: Pen, fewest: Int, caption: Caption) -> Html {
+  var counts: List<Int> = [fewest, (fewest + pen.most_recipes) / 2, pen.most_recipes]
+  counts.dedup()
+  swatches = List.filled_by(counts.size, at => pen.cell(at * cell_size, 0, counts[at], grid_ink(0)))
+  together = caption.threshold.together.with_noun("recipe", "recipes")
+  overlap: Text = match caption.threshold.overlap {
+    0 => ""
+    percent => ", and at least {percent}% of the recipes that use either one"
+  }
+
+  """
+    {swatches}
+    <text x='{counts.size * cell_size + 10}' y='15'>A filled cell pairs its row with its column.</text>
+    <path d='M360 18C385 18 385 4 410 4' fill='none' stroke='{grid_ink(0)}' stroke-opacity='0.75' stroke-width='{pen.stroke_width(fewest)}'/>
+    <text x='422' y='15'>A curve pairs the rows, columns or names at its ends.</text>
+    <g fill='{neutral}'>
+    <text y='48'>Two ingredients are paired if they share at least {together}{overlap}.</text>
+    <text y='68'>Darker cells and wider curves mean more recipes. Each grid has at least {caption.density}% of its possible pairings, as its corner shows.</text>
+    </g>
+    """
+}

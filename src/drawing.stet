@@ -13,6 +13,7 @@ pub const neutral = "#857b70"
 const inks: List<Text> = [
   "#b8392a", "#1f6f9c", "#47792a", "#a86400", "#7a4a9e",
   "#0d7a72", "#b03a72", "#7d5233", "#4153ab", "#6f7014",
+  "#4a5f6b", "#c2500f",
 ]
 
 pub fn grid_ink(grid: Int) -> Text { inks[grid % inks.size] }
@@ -38,6 +39,8 @@ pub fn Pen.grid(self, block: Block, cells: [Pairing], box: Rect, ink: Str) -> Ht
     at = block.offset(row)
     offset_of[ingredient] = at
     rules.add("M{band} {at}H{side}M{at} {band}V{side}")
+
+    // The stripes stop short of the cells, where they would make an empty one look filled.
     if row % 2 == 0 {
       stripes.push("<rect x='0' y='{at}' width='{band}' height='{cell_size}'/>")
       stripes.push("<rect x='{at}' y='0' width='{cell_size}' height='{band}'/>")

@@ -51,26 +51,14 @@ fn Placement.apply_if_free(edit self, move: Move) {
   @boxes[move.other] = move.other_box
 }
 
-// Roughly how many blocks and links may be scored in all.
-const effort = 6_000_000
 const hottest = 600.0
 const coldest = 0.5
 
-// The same parts always get the same places.
-pub fn place(parts: Parts) -> Placement {
+// Each sweep tries one move for each block. The same arguments always give the same places.
+pub fn place(parts: Parts, sweeps: Int, seed: Int) -> Placement {
   costs = Costs(parts)
-
-  // A small poster can afford several long tries, and a huge one gets a single short one.
-  affordable_sweeps = effort / (1 + parts.blocks.size + parts.links.size)
-  sweeps = min(affordable_sweeps, 100 * parts.blocks.size).clamp(200, 4000)
-  tries = min(affordable_sweeps / sweeps, parts.blocks.size / 3).clamp(1, 12)
-  placements = List.filled_by(tries, seed => anneal(costs, random.new(seed), sweeps))
-  placements.min_by(placement => costs.total(placement.boxes))
-    else panic("there's at least one try")
-}
-
-fn anneal(costs: Costs, take rng: Rng, sweeps: Int) -> Placement {
-  var placement = Placement.in_a_row(costs.parts.blocks.map(block => block.outline()))
+  var rng = random.new(seed)
+  var placement = Placement.in_a_row(parts.blocks.map(block => block.outline()))
   for sweep in 0..sweeps {
     temperature = hottest * (coldest / hottest).pow(F64(sweep) / F64(sweeps))
     for block in 0..placement.boxes.size {
@@ -174,7 +162,7 @@ fn Move.box_of(self, block: Int, boxes: [Rect]) -> Rect {
 // rectangle.
 fn Costs.of_position(self, box: Rect) -> F64 {
   center = box.center().scale(1.0 / @radius)
-  0.25 * footprint(box).sqrt() * ((center.x / 1.2).powi(4) + (center.y * 1.2).powi(4))
+  footprint(box) / 500.0 * ((center.x / 1.2).powi(4) + (center.y * 1.2).powi(4))
 }
 
 // One long curve is worse than two of half its length.
@@ -195,6 +183,6 @@ fn Costs.of_link(self, link: Link, from: Rect, to: Rect) -> F64 {
 fn Costs.exits(self, seat: Seat, box: Rect) -> [Point; 4] {
   arrays.map(
     Side.all,
-    side => @parts.blocks[seat.block].anchor(box, seat.row, side).ahead(gap * 2 / 3),
+    side => @parts.blocks[seat.block].anchor(box, seat.row, side).ahead(gap * 3 / 4),
   )
 }

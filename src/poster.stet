@@ -5,18 +5,18 @@ import ./cookbook { Cookbook }
 import ./diagram { Diagram }
 import ./drawing { Pen, dot, grid_ink, neutral, paper, text_color }
 import ./geometry { Rect }
+import ./layout
 import ./lettering { text_width }
 import ./pairings { Percent, Threshold }
-import ./placement
-import ./routes { Route }
 
 // The choices that the poster tells its reader about.
 pub data Caption { title: Str, threshold: Threshold, density: Percent }
 
 const margin = 56
-const min_text_width = 780
 const title_size = 40
+const summary_size = 16
 const heading_height = 150
+const key_width = 780
 const key_height = 140
 
 // The part of the page between the heading and the key.
@@ -38,8 +38,8 @@ pub fn render(book: Cookbook, diagram: Diagram, caption: Caption) -> Text {
     diagram.curves.size.with_noun("curve", "curves"),
   ].join(" · ")
 
-  inner_width =
-    max(max(figure.bounds.width(), min_text_width), text_width(caption.title, title_size))
+  heading_width = max(text_width(caption.title, title_size), text_width(summary, summary_size))
+  inner_width = max(figure.bounds.width(), max(heading_width, key_width))
   width = inner_width + 2 * margin
   key_top = heading_height + figure.bounds.height() + 28
   height = key_top + key_height
@@ -49,7 +49,7 @@ pub fn render(book: Cookbook, diagram: Diagram, caption: Caption) -> Text {
     <title>{caption.title}</title>
     <rect width='{width}' height='{height}' fill='{paper}'/>
     <text x='{margin}' y='78' font-size='{title_size}'>{caption.title}</text>
-    <text x='{margin}' y='106' font-size='16' fill='{neutral}'>{summary}</text>
+    <text x='{margin}' y='106' font-size='{summary_size}' fill='{neutral}'>{summary}</text>
     <path d='M{margin} 124h{inner_width}M{margin} {key_top}h{inner_width}' stroke='{neutral}' stroke-opacity='0.4'/>
     <g class='figure' transform='translate({shift_x} {heading_height - figure.bounds.top})'>
     {figure.shapes}
@@ -64,11 +64,10 @@ pub fn render(book: Cookbook, diagram: Diagram, caption: Caption) -> Text {
 }
 
 fn draw_figure(diagram: Diagram, parts: Parts, pen: Pen) -> Figure {
-  placed = placement.place(parts)
-  var bounds = placed.boxes[0], cards = List<Html>(), inks = List<Text>()
+  laid_out = layout.best(parts)
+  var cards = List<Html>(), inks = List<Text>()
   for number, block in parts.blocks {
-    box = placed.boxes[number]
-    bounds = bounds.union(box)
+    box = laid_out.placement.boxes[number]
     if block.is_tag() {
       inks.push(neutral)
       cards.push(pen.tag(block, box))
@@ -79,9 +78,8 @@ fn draw_figure(diagram: Diagram, parts: Parts, pen: Pen) -> Figure {
   }
 
   var curves = List<Html>(), dots = List<Html>()
-  for number, route in routes.plan(parts, placed) {
+  for number, route in laid_out.routes {
     link = parts.links[number]
-    bounds = including_route(bounds, route)
 
     // Grids come before tags, so a curve only has no grid's color if it joins two tags.
     curves.push(pen.curve(diagram.curves[number], route, inks[min(link.from.block, link.to.block)]))
@@ -95,25 +93,8 @@ fn draw_figure(diagram: Diagram, parts: Parts, pen: Pen) -> Figure {
     {cards}<g stroke='{paper}'>
     {dots}</g>
     """
-  Figure { shapes, bounds }
+  Figure { shapes, bounds: laid_out.bounds() }
 }
-
-fn including_route(bounds: Rect, route: Route) -> Rect {
-  var wider = bounds
-  for piece in route.pieces {
-    (low, high) = piece.bounds()
-    wider = wider.union(Rect {
-      left: whole(low.x),
-      top: whole(low.y),
-      right: whole(high.x),
-      bottom: whole(high.y),
-    })
-  }
-
-  wider
-}
-
-fn whole(coordinate: F64) -> Int { coordinate.round().to_int() else panic("a curve is finite") }
 
 fn empty_figure() -> Figure {
   Figure {

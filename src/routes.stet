@@ -72,7 +72,8 @@ fn sweep(start: Anchor, end: Anchor) -> Route {
   Route(start, [join(from, to, 0.42, 0.42)], end)
 }
 
-fn Route.cost(self) -> F64 {
+// Its length, plus an amount for its turns.
+pub fn Route.cost(self) -> F64 {
   var cost = 0.0, at = @pieces[0].end, heading = at - @from
   for piece in @pieces[1..] {
     for sample in 1..=8 {

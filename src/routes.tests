@@ -8,7 +8,7 @@ fn is_inside(at: Point, box: Rect) -> Bool {
 
 test "a curve joins its two ingredients without a break, and enters no block" (network: Network) {
   parts = network.parts(100)
-  placed = placement.place(parts)
+  placed = placement.place(parts, each(0, 100), network.seed)
   routes = plan(parts, placed)
   expect routes.size == parts.links.size
   for number, route in routes {

@@ -12,6 +12,6 @@
 3. An ingredient that I list twice in one recipe counts once.
 4. A curve meets the row or the column of its own ingredient, at both ends.
 5. Nothing is hidden: no grid or name covers another, and no curve runs through one.
-6. Saving a poster never destroys my recipes.
+6. Saving a poster never replaces a file of recipes that I gave the command.
 
 ## Other rules

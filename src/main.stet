@@ -12,6 +12,7 @@ import ./poster { Caption }
 // recipe, such as "Pesto: basil, garlic, pine nuts".
 data Options {
   files: List<cli.File>,                // the recipes (default: standard input)
+  out: cli.File?,                       // where to save the poster (default: standard output)
   together: RecipeCount = 3,            // a pair has to share at least N recipes
   overlap: Percent = 20,                // and at least this part of the recipes that use either one
   density: Percent = 60,                // a grid has at least this part of its possible pairings
@@ -20,6 +21,7 @@ data Options {
 
 Options is cli.Cli {
   files as "FILE",
+  out as "-o --out FILE",
   together as "-n --together N",
   overlap as "--overlap PERCENT",
   density as "-d --density PERCENT"
@@ -31,9 +33,31 @@ const bad_recipe = 1
 const bad_argument = 2
 const lost_output = 3
 
-// Reads standard input if there's no file.
-fn add_recipes(edit book: Cookbook, file: cli.File?) {
-  contents = io.reader_or_stdin(file?.path()).read_all() catch e {
+// Reads standard input if there's no file. Refuses an input that saving to `out` would replace.
+fn read_input(file: cli.File?, out: cli.File?) -> List<u8> {
+  if file is some(named) {
+    refuse_if_output(io.stat(named.path()), out)
+    io.reader(named.path()).read_all()
+  } else if io.open_stdin() is some(redirected) {
+    refuse_if_output(redirected.stat(), out)
+    redirected.read_all()
+  } else {
+    io.read_stdin()
+  }
+}
+
+fn refuse_if_output(input: io.Stat?, out: cli.File?) {
+  (some(source), some(named)) = (input, out) else return
+  if io.stat(named.path()) is some(target) and source.is_same_file(target) {
+    fail Failure {
+      exit_code: bad_argument,
+      message: "the poster would replace the recipes in {named.text()}",
+    }
+  }
+}
+
+fn add_recipes(edit book: Cookbook, file: cli.File?, out: cli.File?) {
+  contents = read_input(file, out) catch io.Error(e) {
     fail Failure { exit_code: bad_argument, message: "{e}" }
   }
 
@@ -46,6 +70,10 @@ fn add_recipes(edit book: Cookbook, file: cli.File?) {
 fn draw(book: Cookbook, options: Options) -> Text {
   threshold = Threshold { together: options.together, overlap: options.overlap }
   found = pairings.find(book.recipes, book.names.size, threshold)
+  if found.is_empty() {
+    io.print_error("pairing-blocks: no pair qualifies, so try a lower --together or --overlap")
+  }
+
   cluster_of = clusters.propose(found, book.names.size, options.density)
   diagram = Diagram(found, cluster_of, options.density)
   poster.render(book, diagram, Caption {
@@ -57,10 +85,11 @@ fn draw(book: Cookbook, options: Options) -> Text {
 
 fn run(options: Options) {
   var book = Cookbook()
-  if options.files.is_empty() { add_recipes(edit book, none) }
-  for file in options.files { add_recipes(edit book, file) }
+  if options.files.is_empty() { add_recipes(edit book, none, options.out) }
+  for file in options.files { add_recipes(edit book, file, options.out) }
 
-  io.with_stdout(add => add(draw(book, options))) catch e {
+  svg = draw(book, options)
+  io.save_or_print(options.out?.path(), add => add(svg)) catch e {
     fail Failure { exit_code: lost_output, message: "couldn't write the poster: {e}" }
   }
 }

@@ -1,5 +1,5 @@
 // These tests run the real main on a simulated machine.
-import server/scenarios { CommandResult, run_command }
+import server/scenarios { CommandResult, read_file, run_command }
 
 const pesto = "Pesto: basil, garlic, pine nuts\n"
 
@@ -35,5 +35,34 @@ test "a poster with no pairings says so" with scenarios {
   with_tool(() => {
     result = run_command(each("", "pesto"))
     expect result.exit_code == 0 and result.stdout.contains("No two ingredients")
+    expect result.stderr.contains("try a lower --together")
+  })
+}
+
+test "a saved poster is the same as a printed one" with scenarios {
+  with_tool(() => {
+    expect run_command("pesto -n 1 -o poster.svg") == CommandResult {}
+    expect read_file("poster.svg") == run_command("-n 1", input: pesto).stdout
+  })
+}
+
+test "saving never replaces recipes, and a failed run leaves the old poster" with scenarios {
+  with_tool(() => {
+    expect run_command("pesto -o ./pesto")
+      == refusal(2, "the poster would replace the recipes in ./pesto")
+    expect read_file("pesto") == pesto
+
+    expect run_command("pesto -o poster.svg").exit_code == 0
+    before = read_file("poster.svg")
+    expect run_command("bad -o poster.svg").exit_code == 1
+    expect read_file("poster.svg") == before
+    expect run_command("pesto -o nowhere/poster.svg").exit_code == 3
+  })
+}
+
+test "numbers that are out of range are refused" with scenarios {
+  with_tool(() => {
+    result = run_command(each("-d 101", "-d 0.6", "-d -1", "--overlap 101", "-n 0"))
+    expect result.exit_code == 2 and result.stdout == ""
   })
 }

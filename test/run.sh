@@ -22,6 +22,15 @@ printf 'a, b\na, b\nb, a\n' > in
 expect_exit 0 "$PROGRAM" in
 expect_text out 'a + b: 3 recipes'
 
+cat in | "$PROGRAM" -o piped.svg
+cmp out piped.svg
+"$PROGRAM" -o redirected.svg < in
+cmp out redirected.svg
+
+expect_exit 2 "$PROGRAM" -o in < in
+expect_text err 'would replace the recipes'
+expect_text in 'b, a'
+
 expect_exit 2 "$PROGRAM" missing
 expect_text err 'no such file or folder'
 

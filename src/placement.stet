@@ -16,9 +16,13 @@ fn are_apart(one: Rect, other: Rect) -> Bool {
 
 // A box for each block.
 pub type Placement { pub readonly boxes: List<Rect> }
-  claim every i in 0..@boxes.size {
-    every j in 0..i { have_room_between(@boxes[i], @boxes[j]) }
+  claim are_all_apart(@boxes)
+
+spec fn are_all_apart(boxes: [Rect]) -> Bool {
+  every i in 0..boxes.size {
+    every j in 0..i { have_room_between(boxes[i], boxes[j]) }
   }
+}
 
 spec fn have_room_between(one: Rect, other: Rect) -> Bool {
   across = max(one.left, other.left) - min(one.right, other.right)
@@ -29,6 +33,9 @@ spec fn have_room_between(one: Rect, other: Rect) -> Bool {
 fn Placement.in_a_row(outlines: [Rect]) -> Placement {
   var boxes = List<Rect>(), left = 0
   for outline in outlines {
+    invariant are_all_apart(boxes)
+    invariant every earlier in boxes { earlier.right + gap <= left }
+
     box = outline.moved_to(left, 0)
     boxes.push(box)
     left = max(left, box.right + gap)

@@ -18,11 +18,13 @@ const inks: List<Text> = [
 
 pub fn grid_ink(grid: Int) -> Text { inks[grid % inks.size] }
 
-// `most_recipes` is the largest count of any pairing, which gets the darkest cell or widest curve.
-pub data Pen { names: [Text], most_recipes: Int }
+// A pairing with `full_strength` recipes or more gets the darkest cell or the widest curve.
+pub data Pen { names: [Text], full_strength: Int }
 
 // From 0 to 1.
-fn Pen.strength(self, recipes: Int) -> F64 { F64(recipes) / F64(@most_recipes) }
+fn Pen.strength(self, recipes: Int) -> F64 {
+  F64(min(recipes, @full_strength)) / F64(@full_strength)
+}
 
 pub fn Pen.stroke_width(self, recipes: Int) -> Text { (0.8 + 3.6 * @strength(recipes)).to_fixed(1) }
 

@@ -66,3 +66,11 @@ test "numbers that are out of range are refused" with scenarios {
     expect result.exit_code == 2 and result.stdout == ""
   })
 }
+
+test "one very common pair doesn't leave the other cells pale" with scenarios {
+  stew = List.filled_by(12, each => "vegetable {each}").join(", ")
+  with_tool(() => {
+    poster = run_command("-n 1", input: "salt, pepper\n".repeat(50) + stew).stdout
+    expect poster.count("fill-opacity='1.00'") >= 12 * 11
+  })
+}

@@ -27,14 +27,20 @@ pub fn render(book: Cookbook, diagram: Diagram, caption: Caption) -> Text {
     pairing => pairing.recipes
   )
   fewest = counts.min() else caption.threshold.together
-  pen = Pen { names: book.names, most_recipes: counts.max() else fewest }
+
+  // The top of the scale isn't the largest count, or salt and pepper would leave all the rest pale.
+  full_strength = counts.sorted().get(counts.size * 98 / 100) else fewest
+  pen = Pen { names: book.names, full_strength }
   parts = Parts(diagram, book.names)
   figure = if counts.is_empty() { empty_figure() } else { draw_figure(diagram, parts, pen) }
 
+  paired = parts.blocks.sum(block => block.rows.size)
+  cell_count = counts.size - diagram.curves.size
+  grids = diagram.grids.size.with_noun("grid", "grids")
   summary = [
     book.recipes.size.with_noun("recipe", "recipes"),
-    "{parts.blocks.sum(block => block.rows.size)} of {book.names.size} ingredients paired",
-    "{(counts.size - diagram.curves.size).with_noun("pairing", "pairings")} in {diagram.grids.size.with_noun("grid", "grids")}",
+    "{paired.with_commas()} of {book.names.size.with_noun("ingredient", "ingredients")} paired",
+    "{cell_count.with_noun("pairing", "pairings")} in {grids}",
     diagram.curves.size.with_noun("curve", "curves"),
   ].join(" · ")
 
@@ -104,7 +110,7 @@ fn empty_figure() -> Figure {
 }
 
 fn draw_key(pen: Pen, fewest: Int, caption: Caption) -> Html {
-  var counts: List<Int> = [fewest, (fewest + pen.most_recipes) / 2, pen.most_recipes]
+  var counts: List<Int> = [fewest, (fewest + pen.full_strength) / 2, pen.full_strength]
   counts.dedup()
   swatches = List.filled_by(counts.size, at => pen.cell(at * cell_size, 0, counts[at], grid_ink(0)))
   together = caption.threshold.together.with_noun("recipe", "recipes")

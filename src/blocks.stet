@@ -36,14 +36,39 @@ pub table Side | outward_x: Int | outward_y: Int {
 // A point on a block's edge, and the direction in which a curve leaves it.
 pub data Anchor { at: Point, outward: Point }
 
+spec fn is_seat_of(blocks: [Block], seat: Seat, ingredient: Ingredient) -> Bool {
+  0 <= seat.block < blocks.size and blocks[seat.block].rows.get(seat.row) == ingredient
+}
+
+spec fn are_seated(blocks: [Block], seats: Map<Ingredient, Seat>) -> Bool {
+  every ingredient, seat in seats { is_seat_of(blocks, seat, ingredient) }
+}
+
 pub fn Parts.new(diagram: Diagram, names: [Text]) -> Parts {
+  // Each curve is linked to the rows of its own two ingredients.
+  claim result.links.size == diagram.curves.size
+  claim every at, curve in diagram.curves {
+    is_seat_of(result.blocks, result.links[at].from, curve.first)
+      and is_seat_of(result.blocks, result.links[at].to, curve.second)
+  }
+
   var blocks = diagram.grids.map(grid => Block(grid.rows, names)), seats = Map<Ingredient, Seat>()
-  for block, grid in diagram.grids {
-    for row, ingredient in grid.rows { seats[ingredient] = Seat { block, row } }
+  for block, grid in blocks {
+    invariant are_seated(blocks, seats)
+
+    for row, ingredient in grid.rows {
+      invariant are_seated(blocks, seats)
+
+      seats[ingredient] = Seat { block, row }
+    }
   }
 
   for curve in diagram.curves {
+    invariant are_seated(blocks, seats)
+
     for ingredient in [curve.first, curve.second] {
+      invariant are_seated(blocks, seats)
+
       if seats.has(ingredient) { continue }
       seats[ingredient] = Seat { block: blocks.size, row: 0 }
       blocks.push(Block([ingredient], names))

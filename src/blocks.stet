@@ -54,21 +54,13 @@ pub fn Parts.new(diagram: Diagram, names: [Text]) -> Parts {
 
   var blocks = diagram.grids.map(grid => Block(grid.rows, names)), seats = Map<Ingredient, Seat>()
   for block, grid in blocks {
-    invariant are_seated(blocks, seats)
-
-    for row, ingredient in grid.rows {
-      invariant are_seated(blocks, seats)
-
-      seats[ingredient] = Seat { block, row }
-    }
+    for row, ingredient in grid.rows { seats[ingredient] = Seat { block, row } }
   }
 
   for curve in diagram.curves {
     invariant are_seated(blocks, seats)
 
     for ingredient in [curve.first, curve.second] {
-      invariant are_seated(blocks, seats)
-
       if seats.has(ingredient) { continue }
       seats[ingredient] = Seat { block: blocks.size, row: 0 }
       blocks.push(Block([ingredient], names))

@@ -62,12 +62,6 @@ pub fn find(recipes: [Recipe], ingredient_count: Size, threshold: Threshold) -> 
   var found = List<Pairing>()
   for first in 0..ingredient_count {
     invariant are_right(found, recipes, threshold)
-    invariant every pairing in found { pairing.first < first }
-    invariant every a: Ingredient, b: Ingredient {
-      if a < first and a < b < ingredient_count and qualifies(recipes, a, b, threshold) {
-        times_listed(found, a, b) == 1
-      }
-    }
 
     prove every second in 0..ingredient_count { index_counts_right(recipes, first, second) } by {
       index_is_enough(recipes, first, second)
@@ -107,14 +101,13 @@ fn index(recipes: [Recipe], ingredient_count: Size) -> List<List<Int>> {
 
   var used_in = List.filled(ingredient_count, List<Int>())
   for position, recipe in recipes {
-    invariant used_in.size == ingredient_count
+    // The index is complete for the recipes so far.
     invariant every each in 0..ingredient_count {
       used_in[each] == positions_using(recipes[..position], each)
     }
 
     spec before = used_in
     for ingredient in recipe.ingredients {
-      invariant used_in.size == ingredient_count
       invariant every each in 0..ingredient_count {
         used_in[each]
           == if recipe.ingredients.has(each) and not _rest.has(each) {
@@ -138,7 +131,6 @@ fn tally(recipes: [Recipe], positions: [Int], ingredient_count: Size) -> List<In
 
   var counts = List.filled(ingredient_count, 0)
   for at, position in positions {
-    invariant counts.size == ingredient_count
     invariant every each in 0..ingredient_count {
       counts[each] == uses_among(recipes, positions[..at], each)
     }
@@ -146,7 +138,6 @@ fn tally(recipes: [Recipe], positions: [Int], ingredient_count: Size) -> List<In
     spec before = counts
     listed = recipes[position].ingredients
     for ingredient in listed {
-      invariant counts.size == ingredient_count
       invariant every each in 0..ingredient_count {
         counts[each] == before[each] + Int(listed.has(each) and not _rest.has(each))
       }

@@ -33,7 +33,6 @@ spec fn have_room_between(one: Rect, other: Rect) -> Bool {
 fn Placement.in_a_row(outlines: [Rect]) -> Placement {
   var boxes = List<Rect>(), left = 0
   for outline in outlines {
-    invariant are_all_apart(boxes)
     invariant every earlier in boxes { earlier.right + gap <= left }
 
     box = outline.moved_to(left, 0)

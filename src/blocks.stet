@@ -26,13 +26,6 @@ pub data Link { from: Seat, to: Seat }
 // The blocks start with the diagram's grids, and the links are its curves, both in order.
 pub data Parts { blocks: List<Block>, links: List<Link> }
 
-pub table Side | outward_x: Int | outward_y: Int {
-  left         | -1             | 0
-  right        | 1              | 0
-  top          | 0              | -1
-  bottom       | 0              | 1
-}
-
 // A point on a block's edge, and the direction in which a curve leaves it.
 pub data Anchor { at: Point, outward: Point }
 
@@ -95,17 +88,16 @@ pub fn Block.outline(self) -> Rect {
   Rect { left: 0, top: 0, right: side, bottom: side }
 }
 
-pub fn Block.anchor(self, box: Rect, row: Int, side: Side) -> Anchor {
+// The two ends of a row, and then the two ends of its column.
+pub fn Block.anchors(self, box: Rect, row: Int) -> [Anchor; 4] {
   middle = @offset(row) + cell_size / 2
   (across, down) = if @is_tag() { (box.width() / 2, box.height() / 2) } else { (middle, middle) }
-  at = match side {
-    :left => point(box.left, box.top + down)
-    :right => point(box.right, box.top + down)
-    :top => point(box.left + across, box.top)
-    :bottom => point(box.left + across, box.bottom)
-  }
-
-  Anchor { at, outward: point(side.outward_x, side.outward_y) }
+  [
+    Anchor { at: point(box.left, box.top + down), outward: point(-1, 0) },
+    Anchor { at: point(box.right, box.top + down), outward: point(1, 0) },
+    Anchor { at: point(box.left + across, box.top), outward: point(0, -1) },
+    Anchor { at: point(box.left + across, box.bottom), outward: point(0, 1) },
+  ]
 }
 
 // The point that's this far straight out from the anchor.

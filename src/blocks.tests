@@ -21,6 +21,6 @@ test "the longest name fits" {
 test "anchors are at the ends of an ingredient's row and column" {
   block = Block { rows: [0, 1, 2], name_band: 100 }
   box = block.outline().moved_to(1000, 2000)
-  expect Side.all.map(side => block.anchor(box, 2, side).at)
+  expect block.anchors(box, 2).map(anchor => anchor.at)
     == [point(1000, 2155), point(1166, 2155), point(1155, 2000), point(1155, 2166)]
 }

@@ -1,7 +1,6 @@
 // Places the blocks by simulated annealing, so that curves are short and the poster is compact.
-import arrays
 import random { Rng }
-import ./blocks { Link, Parts, Seat, Side }
+import ./blocks { Link, Parts, Seat }
 import ./geometry { Point, Rect }
 
 // The least space between two blocks. Curves pass through it.
@@ -108,6 +107,8 @@ fn centered_on(box: Rect, target: Rect) -> Rect {
   )
 }
 
+type Side = left | right | top | bottom
+
 // Moves the box to somewhere along one side of its neighbor.
 fn beside(box: Rect, neighbor: Rect, edit rng: Rng) -> Rect {
   around = neighbor.grown(gap)
@@ -186,9 +187,9 @@ fn Costs.of_link(self, link: Link, from: Rect, to: Rect) -> F64 {
   squared.sqrt() + squared / (2.0 * @radius)
 }
 
+// A curve is measured from a little way outside its anchors, which leaves it room to bend.
 fn Costs.exits(self, seat: Seat, box: Rect) -> [Point; 4] {
-  arrays.map(
-    Side.all,
-    side => @parts.blocks[seat.block].anchor(box, seat.row, side).ahead(gap * 3 / 4),
-  )
+  [left, right, top, bottom] = @parts.blocks[seat.block].anchors(box, seat.row)
+  room = gap * 3 / 4
+  [left.ahead(room), right.ahead(room), top.ahead(room), bottom.ahead(room)]
 }

@@ -1,6 +1,5 @@
 // Chooses the side that each curve leaves from and arrives at, and its course between the blocks.
-import arrays
-import ./blocks { Anchor, Parts, Seat, Side }
+import ./blocks { Anchor, Parts, Seat }
 import ./detours
 import ./geometry { Bezier, Point, Rect }
 import ./placement { Placement, gap }
@@ -55,7 +54,7 @@ pub fn plan(parts: Parts, placement: Placement) -> List<Route> {
 }
 
 fn anchors(parts: Parts, boxes: [Rect], seat: Seat) -> [Anchor; 4] {
-  arrays.map(Side.all, side => parts.blocks[seat.block].anchor(boxes[seat.block], seat.row, side))
+  parts.blocks[seat.block].anchors(boxes[seat.block], seat.row)
 }
 
 fn Route.new(start: Anchor, middle: [Bezier], end: Anchor) -> Route {

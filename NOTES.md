@@ -15,3 +15,12 @@
 6. Saving a poster never replaces a file of recipes that I gave the command.
 
 ## Other rules
+- A grid has at least three ingredients. A cluster of two is drawn as a curve.
+- The search only keeps an ingredient in a cluster if it's paired with the density's share of the others, so grids are usually denser than was asked.
+- A threshold that's met exactly is met. The percentage in a grid's corner is rounded down.
+- An ingredient with no qualifying pairing isn't drawn. The heading says how many are paired.
+- With no qualifying pairing at all, the poster says so, a hint goes to standard error, and the exit code is 0.
+- Names are drawn in lower case. A title ends at the line's last colon, so a name can't hold a colon or a comma.
+- A line with a title and no ingredients is an error. Two identical lines are two recipes.
+- Shading and curve width are at their fullest for the top 2% of pairings. A count of 1,000 or more doesn't fit in a cell, and is only in its tooltip.
+- The same input and options always give the same poster. Reordering the recipes may change the layout and the choice among equally good clusters, but never the pairings.

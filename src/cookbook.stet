@@ -32,7 +32,7 @@ pub fn Cookbook.read(edit self, contents: [u8]) {
   for bytes in unix_text.split('\n') {
     number += 1
     line = unicode.trim(bytes.utf8() else fail BadLine { number, problem: :not_utf8 })
-    if line.is_empty() or line.starts_with("#") { continue }
+    if line.is_blank() or line.starts_with("#") { continue }
 
     names = listed_names(line)
     if names.is_empty() { fail BadLine { number, problem: :no_ingredients } }
@@ -47,15 +47,21 @@ pub fn Cookbook.read(edit self, contents: [u8]) {
 fn listed_names(line: Str) -> List<Text> {
   (_, after_title) = line.cut_last(':')
   list = after_title else line
-  list.split(',').map(name => unicode.words(name).join(" ")).filter(name => not name.is_empty())
+  list.split(',').map(name => unicode.words(name).join(" ")).filter(name => not name.is_blank())
 }
 
 fn Cookbook.find_or_add(edit self, name: Str) -> Ingredient {
-  key = unicode.name_key(name)
+  key = unicode.name_key(without_invisible(name))
   if @by_key.get(key) is some(known) { return known }
 
   added = @names.size
   @by_key[key] = added
   @names.push(unicode.nfc(unicode.lower(name)))
   added
+}
+
+// Text that's pasted from a web page may have zero-width spaces or soft hyphens in it.
+fn without_invisible(name: Str) -> Text {
+  if name.is_ascii() { return name }
+  unicode.split_where(name, unicode.is_default_ignorable).join("")
 }

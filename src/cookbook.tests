@@ -31,6 +31,11 @@ test "an ingredient repeated within a recipe counts once, however it's typed" {
   expect lists("jalapen\u{303}o, Jalape\u{f1}o") == ["jalape\u{f1}o"]
 }
 
+test "invisible characters don't make an ingredient, or tell two apart" {
+  expect lists("\u{200d}").is_empty()
+  expect lists("garlic, \u{200b}, gar\u{ad}lic\u{200b}") == ["garlic"]
+}
+
 test "files share their ingredients" {
   var book = cookbook_of("egg, milk")
   book.read("Milk, oats")

@@ -33,7 +33,7 @@ test "the heading counts what's drawn" with scenarios {
 
 test "a poster with no pairings says so" with scenarios {
   with_tool(() => {
-    result = run_command(each("", "pesto"))
+    result = run_command(each("", "pesto", "pesto -n 9223372036854775807"))
     expect result.exit_code == 0 and result.stdout.contains("No two ingredients")
     expect result.stderr.contains("try a lower --together")
   })

@@ -110,7 +110,7 @@ fn empty_figure() -> Figure {
 }
 
 fn draw_key(pen: Pen, fewest: Int, caption: Caption) -> Html {
-  var counts: List<Int> = [fewest, (fewest + pen.full_strength) / 2, pen.full_strength]
+  var counts: List<Int> = [fewest, fewest + (pen.full_strength - fewest) / 2, pen.full_strength]
   counts.dedup()
   swatches = List.filled_by(counts.size, at => pen.cell(at * cell_size, 0, counts[at], grid_ink(0)))
   together = caption.threshold.together.with_noun("recipe", "recipes")

@@ -31,8 +31,9 @@ pub fn Cookbook.read(edit self, contents: [u8]) {
   unix_text = unmarked.replace("\r\n", "\n").replace("\r", "\n")
   for bytes in unix_text.split('\n') {
     number += 1
-    line = unicode.trim(bytes.utf8() else fail BadLine { number, problem: :not_utf8 })
-    if line.is_blank() or line.starts_with("#") { continue }
+    line = bytes.utf8() else fail BadLine { number, problem: :not_utf8 }
+    trimmed = unicode.trim_where(line, c => c.is_space() or is_invisible(c))
+    if trimmed.is_empty() or trimmed.starts_with("#") { continue }
 
     names = listed_names(line)
     if names.is_empty() { fail BadLine { number, problem: :no_ingredients } }
@@ -47,7 +48,14 @@ pub fn Cookbook.read(edit self, contents: [u8]) {
 fn listed_names(line: Str) -> List<Text> {
   (_, after_title) = line.cut_last(':')
   list = after_title else line
-  list.split(',').map(name => unicode.words(name).join(" ")).filter(name => not name.is_blank())
+  list.split(',').map(name => single_spaced(name)).filter(name => not name.is_empty())
+}
+
+// A word that can't be seen is only a part of the space around it.
+fn single_spaced(name: Str) -> Text {
+  var words = unicode.words(name)
+  words.retain(word => not word.chars.all(is_invisible))
+  words.join(" ")
 }
 
 fn Cookbook.find_or_add(edit self, name: Str) -> Ingredient {
@@ -56,12 +64,24 @@ fn Cookbook.find_or_add(edit self, name: Str) -> Ingredient {
 
   added = @names.size
   @by_key[key] = added
-  @names.push(unicode.nfc(unicode.lower(name)))
+  @names.push(as_drawn(name))
   added
 }
 
-// Text that's pasted from a web page may have zero-width spaces or soft hyphens in it.
+// Text that's pasted from a web page may have zero-width spaces or soft hyphens in it, and an old
+// file may have control characters.
+fn is_invisible(c: Char) -> Bool {
+  unicode.is_default_ignorable(c) or unicode.category(c) == :control
+}
+
 fn without_invisible(name: Str) -> Text {
-  if name.is_ascii() { return name }
-  unicode.split_where(name, unicode.is_default_ignorable).join("")
+  if name.bytes.all(byte => byte is ' '..='~') { return name }
+  unicode.split_where(name, is_invisible).join("")
+}
+
+// Joiners stay, since they shape Persian words and emoji. A control character would be drawn as a
+// box, and a direction mark could turn the name around.
+fn as_drawn(name: Str) -> Text {
+  printable = unicode.split_where(name, c => is_invisible(c) and c.is_unsafe_to_print()).join("")
+  unicode.nfc(unicode.lower(printable))
 }

@@ -1,3 +1,23 @@
+import random { Rng }
+
+const spaces: List<Text> = [" ", "   ", "\t", "\u{a0}", "\u{2009}", "\u{3000}"]
+
+const invisibles: List<Text> = [
+  "\u{0}",
+  "\u{1a}",
+  "\u{7f}",
+  "\u{ad}",
+  "\u{34f}",
+  "\u{200b}",
+  "\u{200d}",
+  "\u{200e}",
+  "\u{202e}",
+  "\u{2060}",
+  "\u{3164}",
+  "\u{fe0f}",
+  "\u{feff}",
+]
+
 fn cookbook_of(contents: [u8]) -> Cookbook {
   var book = Cookbook()
   book.read(contents)
@@ -36,6 +56,19 @@ test "invisible characters don't make an ingredient, or tell two apart" {
   expect lists("garlic, \u{200b}, gar\u{ad}lic\u{200b}") == ["garlic"]
 }
 
+test "an invisible character doesn't matter when it stands apart either" {
+  mark = each(invisibles)
+  expect lists("olive oil, olive {mark} oil, {mark} olive oil, olive oil {mark}") == ["olive oil"]
+  expect lists("egg, {mark}") == ["egg"]
+  expect lists("{mark}\n{mark} # salt, pepper").is_empty()
+  expect lists("Toast: {mark}") fails BadLine { number: 1, problem: :no_ingredients }
+}
+
+test "a drawn name keeps the marks that shape its letters, but none that would garble it" {
+  expect lists("تخم\u{200c}مرغ, 🌶\u{fe0f}") == ["تخم\u{200c}مرغ+🌶\u{fe0f}"]
+  expect lists("\u{202e}egg, milk\u{1a}") == ["egg+milk"]
+}
+
 test "files share their ingredients" {
   var book = cookbook_of("egg, milk")
   book.read("Milk, oats")
@@ -54,4 +87,59 @@ test "any text is either refused or gives recipes of named ingredients" (text: T
     expect recipe.ingredients.size > 0
     expect recipe.ingredients.all(each => not book.names[each].is_blank())
   }
+}
+
+// These are all different ingredients, though some differ only by a space or an accent.
+const pantry: List<Text> = [
+  "egg", "egg plant", "eggplant", "pate", "pâté", "crème fraîche",
+  "weißwurst", "ανανάς", "nước mắm", "豆腐",
+]
+
+type Shelf = Int where 0 <= it < 10
+type Listed = List<Shelf> where it.size > 0
+
+// Up to three spaces and invisible characters.
+fn padding(edit rng: Rng) -> Text {
+  var text = ""
+  for _ in 0..rng.below(4) { text.add(one_of(spaces + invisibles, edit rng)) }
+  text
+}
+
+fn one_of(choices: [Text], edit rng: Rng) -> Text { choices[rng.below(choices.size)] }
+
+// Another way to type the same name.
+fn respelled(name: Str, edit rng: Rng) -> Text {
+  letters = if rng.chance(0.5) { unicode.nfd(name) } else { unicode.nfc(name) }
+  var typed = padding(edit rng)
+  for c in letters.chars {
+    if c == ' ' {
+      typed.add(padding(edit rng) + one_of(spaces, edit rng) + padding(edit rng))
+    } else {
+      typed.add(if rng.chance(0.5) { unicode.upper("{c}") } else { "{c}" })
+    }
+
+    if rng.chance(0.2) { typed.add(one_of(invisibles, edit rng)) }
+  }
+
+  typed + padding(edit rng)
+}
+
+test "an ingredient has one number of its own, however it's typed" (
+  recipes: List<Listed>,
+  seed: u32,
+) {
+  var rng = random.new(seed), text = "", first_seen = List<Shelf>()
+  for listed in recipes {
+    for shelf in listed {
+      text.add("{respelled(pantry[shelf], edit rng)},")
+      _ = first_seen.push_unique(shelf)
+    }
+
+    text.add("{padding(edit rng)}\n{padding(edit rng)}\n{padding(edit rng)}# salt, pepper\n")
+  }
+
+  book = cookbook_of(text)
+  expect book.names.size == first_seen.size
+  expect book.recipes.map(recipe => Set.of(recipe.ingredients.map(each => first_seen[each])))
+    == recipes.map(listed => Set.of(listed))
 }

@@ -42,6 +42,8 @@ fn read_input(file: cli.File?, out: cli.File?) -> List<u8> {
     refuse_if_output(redirected.stat(), out)
     redirected.read_all()
   } else {
+    // This may still be a file, if it's open for writing too or some of it has been read.
+    if out is not none { refuse_if_output(io.stat("/dev/stdin"), out) }
     io.read_stdin()
   }
 }
@@ -84,6 +86,10 @@ fn draw(book: Cookbook, options: Options) -> Text {
 }
 
 fn run(options: Options) {
+  // Nothing is written but the poster, and only if every input was accepted.
+  claim never uses files except [files.read, io.save_or_print]
+  claim before io.save_or_print(_, _) { add_recipes never failed and refuse_if_output never failed }
+
   var book = Cookbook()
   if options.files.is_empty() { add_recipes(edit book, none, options.out) }
   for file in options.files { add_recipes(edit book, file, options.out) }

@@ -1,5 +1,5 @@
 // These tests run the real main on a simulated machine.
-import server/scenarios { CommandResult, read_file, run_command }
+import server/scenarios { CommandResult, read_file, run_command, write_file }
 
 const pesto = "Pesto: basil, garlic, pine nuts\n"
 
@@ -57,6 +57,16 @@ test "saving never replaces recipes, and a failed run leaves the old poster" wit
     expect run_command("bad -o poster.svg").exit_code == 1
     expect read_file("poster.svg") == before
     expect run_command("pesto -o nowhere/poster.svg").exit_code == 3
+  })
+}
+
+test "an input is safe wherever it stands among the others" with scenarios {
+  with_tool(() => {
+    write_file("toast", "bread, butter")
+    inputs = each("toast pesto", "pesto toast", "pesto toast pesto")
+    expect run_command("{inputs} -o toast")
+      == refusal(2, "the poster would replace the recipes in toast")
+    expect read_file("toast") == "bread, butter"
   })
 }
 

@@ -27,9 +27,40 @@ cmp out piped.svg
 "$PROGRAM" -o redirected.svg < in
 cmp out redirected.svg
 
-expect_exit 2 "$PROGRAM" -o in < in
-expect_text err 'would replace the recipes'
-expect_text in 'b, a'
+cp in original
+cp in other
+mkdir folder
+ln in hard
+ln -s in soft
+ln -s ../soft folder/chain
+ln -s . here
+
+expect_recipes_kept() {
+  expect_exit 2 "$PROGRAM" "$@"
+  expect_text err 'would replace the recipes'
+  for name in in hard soft folder/chain other; do cmp original $name; done
+}
+
+names='in hard soft folder/chain folder/../in here/in'
+for input in $names; do
+  for output in $names "$PWD/in"; do
+    expect_recipes_kept $input -o "$output"
+    expect_recipes_kept other $input -o "$output"
+    expect_recipes_kept other $input other -o "$output"
+    expect_recipes_kept -o "$output" < $input
+    expect_recipes_kept -o "$output" <> $input
+    expect_recipes_kept -o "$output" /dev/stdin < $input
+    { read -r _heading; expect_recipes_kept -o "$output"; } < $input
+  done
+done
+
+# A file that isn't an input is replaced, even through a link or if it has the same contents.
+ln -s other latest
+expect_exit 0 "$PROGRAM" soft -o latest
+cmp piped.svg other
+cp original other
+cat in | "$PROGRAM" -o other
+cmp piped.svg other
 
 expect_exit 2 "$PROGRAM" missing
 expect_text err 'no such file or folder'

@@ -12,6 +12,14 @@ pub type Cookbook {
   pub readonly recipes: List<Recipe> = [],
   by_key: Map<Text, Ingredient> = Map(),
 }
+  claim are_numbered_below(@recipes, @names.size)
+  claim every _, ingredient in @by_key { ingredient < @names.size }
+
+pub spec fn are_numbered_below(recipes: [Recipe], limit: Int) -> Bool {
+  every recipe in recipes {
+    every ingredient in recipe.ingredients { ingredient < limit }
+  }
+}
 
 pub table Problem | message: Str {
   not_utf8        | "the line isn't UTF-8"

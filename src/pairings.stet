@@ -1,5 +1,5 @@
 // Finds the pairs of ingredients that often appear together.
-import ./cookbook { Ingredient, Recipe }
+import ./cookbook { Ingredient, Recipe, are_numbered_below }
 
 pub type RecipeCount = Int where it >= 1, "has to be at least 1"
 pub type Percent = Int where 0 <= it <= 100, "has to be from 0 to 100"
@@ -47,16 +47,21 @@ pub spec fn times_listed(found: [Pairing], first: Ingredient, second: Ingredient
   found.count(pairing => pairing.first == first and pairing.second == second)
 }
 
-// Returns every qualifying pairing among the ingredients in `0..ingredient_count`.
-pub fn find(recipes: [Recipe], ingredient_count: Size, threshold: Threshold) -> List<Pairing> {
-  claim are_right(result, recipes, threshold)
-
-  // Each pair that qualifies is there exactly once.
-  claim every first: Ingredient, second: Ingredient {
-    if first < second < ingredient_count and qualifies(recipes, first, second, threshold) {
-      times_listed(result, first, second) == 1
+// Each pair that qualifies is there exactly once.
+spec fn are_complete(found: [Pairing], recipes: [Recipe], threshold: Threshold) -> Bool {
+  every first: Ingredient, second: Ingredient {
+    if first < second and qualifies(recipes, first, second, threshold) {
+      times_listed(found, first, second) == 1
     }
   }
+}
+
+// Returns every qualifying pairing.
+pub fn find(recipes: [Recipe], ingredient_count: Size, threshold: Threshold) -> List<Pairing> {
+  proved require are_numbered_below(recipes, ingredient_count)
+
+  claim are_right(result, recipes, threshold)
+  claim are_complete(result, recipes, threshold)
 
   used_in = index(recipes, ingredient_count)
   var found = List<Pairing>()

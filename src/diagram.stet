@@ -27,6 +27,15 @@ spec fn Grid.is_filled_to(self, density: Percent) -> Bool {
   100 * 2 * @cells.size >= density * (@rows.size * @rows.size - @rows.size)
 }
 
+// No ingredient has two rows, in one grid or in two.
+pub spec fn Diagram.repeats_no_row(self) -> Bool {
+  every at, grid in @grids {
+    grid.rows.all_distinct(ingredient => ingredient) and every earlier in 0..at {
+      every ingredient in grid.rows { not @grids[earlier].rows.has(ingredient) }
+    }
+  }
+}
+
 // `cluster_of` gives each ingredient's cluster, numbered from 0. The claims hold whatever it says.
 pub fn Diagram.new(pairings: [Pairing], cluster_of: [Int], density: Percent) -> Diagram {
   // No pairing is lost, repeated or made up.
@@ -44,10 +53,16 @@ pub fn Diagram.new(pairings: [Pairing], cluster_of: [Int], density: Percent) -> 
   }
 
   claim every grid in result.grids { grid.is_filled_to(density) }
+  claim every grid in result.grids { grid.rows.size >= 3 }
+  claim result.repeats_no_row()
 
   var diagram = Diagram { grids: [], curves: pairings }
   last_cluster = cluster_of.max() else return diagram
   for cluster in 0..last_cluster + 1 {
+    invariant every grid in diagram.grids {
+      every ingredient in grid.rows { cluster_of.get(ingredient) is some(home) and home < cluster }
+    }
+
     var rows = members(cluster_of, cluster)
     if rows.size < min_grid_size { continue }
 
@@ -64,9 +79,12 @@ pub fn Diagram.new(pairings: [Pairing], cluster_of: [Int], density: Percent) -> 
 
 fn members(cluster_of: [Int], cluster: Int) -> List<Ingredient> {
   claim every each: Ingredient { result.has(each) == (cluster_of.get(each) == cluster) }
+  claim result.all_distinct(ingredient => ingredient)
 
   var found = List<Ingredient>()
   for ingredient, its_cluster in cluster_of {
+    invariant every earlier in found { earlier < ingredient }
+
     if its_cluster == cluster { found.push(ingredient) }
   }
 

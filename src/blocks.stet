@@ -37,21 +37,61 @@ spec fn are_seated(blocks: [Block], seats: Map<Ingredient, Seat>) -> Bool {
   every ingredient, seat in seats { is_seat_of(blocks, seat, ingredient) }
 }
 
-pub fn Parts.new(diagram: Diagram, names: [Text]) -> Parts {
-  // Each curve is linked to the rows of its own two ingredients.
-  claim result.links.size == diagram.curves.size
-  claim every at, curve in diagram.curves {
-    is_seat_of(result.blocks, result.links[at].from, curve.first)
-      and is_seat_of(result.blocks, result.links[at].to, curve.second)
+// Each row of the first `count` blocks is the seat that's recorded for its ingredient.
+spec fn are_recorded(blocks: [Block], count: Int, seats: Map<Ingredient, Seat>) -> Bool {
+  every block in 0..min(count, blocks.size) {
+    every row, ingredient in blocks[block].rows {
+      seats.get(ingredient) is some(seat) and seat.block == block and seat.row == row
+    }
   }
+}
+
+// Each curve is linked to the rows of its own two ingredients.
+pub spec fn Parts.has_curves_of(self, diagram: Diagram) -> Bool {
+  @links.size == diagram.curves.size and every at, curve in diagram.curves {
+    is_seat_of(@blocks, @links[at].from, curve.first)
+      and is_seat_of(@blocks, @links[at].to, curve.second)
+  }
+}
+
+// The first blocks are the grids, and the rest are tags.
+pub spec fn Parts.has_grids_of(self, diagram: Diagram) -> Bool {
+  @blocks.size >= diagram.grids.size and every at, block in @blocks {
+    if at < diagram.grids.size { block.rows == diagram.grids[at].rows } else { block.is_tag() }
+  }
+}
+
+pub spec fn Parts.repeats_no_ingredient(self) -> Bool {
+  every ingredient: Ingredient, one: Seat, other: Seat {
+    if is_seat_of(@blocks, one, ingredient) and is_seat_of(@blocks, other, ingredient) {
+      one == other
+    }
+  }
+}
+
+pub fn Parts.new(diagram: Diagram, names: [Text]) -> Parts {
+  claim result.has_curves_of(diagram)
+  claim result.has_grids_of(diagram)
+  claim if diagram.repeats_no_row() { result.repeats_no_ingredient() }
 
   var blocks = diagram.grids.map(grid => Block(grid.rows, names)), seats = Map<Ingredient, Seat>()
+  prove every at, grid in diagram.grids { blocks[at].rows == grid.rows }
   for block, grid in blocks {
-    for row, ingredient in grid.rows { seats[ingredient] = Seat { block, row } }
+    invariant if diagram.repeats_no_row() { are_recorded(blocks, block, seats) }
+
+    for row, ingredient in grid.rows {
+      invariant if diagram.repeats_no_row() { are_recorded(blocks, block, seats) }
+      invariant if diagram.repeats_no_row() {
+        every above in 0..row { seats.get(grid.rows[above]) == Seat { block, row: above } }
+      }
+
+      seats[ingredient] = Seat { block, row }
+    }
   }
 
   for curve in diagram.curves {
     invariant are_seated(blocks, seats)
+    invariant if diagram.repeats_no_row() { are_recorded(blocks, blocks.size, seats) }
 
     for ingredient in [curve.first, curve.second] {
       if seats.has(ingredient) { continue }
@@ -65,6 +105,8 @@ pub fn Parts.new(diagram: Diagram, names: [Text]) -> Parts {
 }
 
 fn Block.new(rows: [Ingredient], names: [Text]) -> Block {
+  claim result.rows == rows
+
   var name_band = if rows.size == 1 { cell_size } else { min_name_band }
   for ingredient in rows {
     name_band = max(name_band, text_width(names[ingredient], name_size) + 2 * name_padding)

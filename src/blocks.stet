@@ -120,8 +120,21 @@ pub fn Block.is_tag(self) -> Bool { @rows.size == 1 }
 // How far a grid's row is from the top of its card, and that column from the left.
 pub fn Block.offset(self, row: Int) -> Int { @name_band + row * cell_size }
 
+// The box has just enough room for the block's names and cells.
+pub spec fn Block.fills(self, box: Rect) -> Bool {
+  (width, height) = (box.right - box.left, box.bottom - box.top)
+  if @rows.size == 1 { return width == @name_band and height == cell_size }
+  width == @name_band + @rows.size * cell_size and height == width
+}
+
+pub spec fn are_boxes_of(blocks: [Block], boxes: [Rect]) -> Bool {
+  boxes.size == blocks.size and every at, block in blocks { block.fills(boxes[at]) }
+}
+
 // The block's box, at the origin.
 pub fn Block.outline(self) -> Rect {
+  claim @fills(result)
+
   if @is_tag() {
     return Rect { left: 0, top: 0, right: @name_band, bottom: cell_size }
   }

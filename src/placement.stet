@@ -1,6 +1,6 @@
 // Places the blocks by simulated annealing, so that curves are short and the poster is compact.
 import random { Rng }
-import ./blocks { Link, Parts, Seat }
+import ./blocks { Block, Link, Parts, Seat, are_boxes_of }
 import ./geometry { Point, Rect }
 
 // The least space between two blocks. Curves pass through it.
@@ -29,12 +29,15 @@ spec fn have_room_between(one: Rect, other: Rect) -> Bool {
   max(across, down) >= gap
 }
 
-fn Placement.in_a_row(outlines: [Rect]) -> Placement {
+fn Placement.in_a_row(shapes: [Block]) -> Placement {
+  claim are_boxes_of(shapes, result.boxes)
+
   var boxes = List<Rect>(), left = 0
-  for outline in outlines {
+  for at, shape in shapes {
+    invariant are_boxes_of(shapes[..at], boxes)
     invariant every earlier in boxes { earlier.right + gap <= left }
 
-    box = outline.moved_to(left, 0)
+    box = shape.outline().moved_to(left, 0)
     boxes.push(box)
     left = max(left, box.right + gap)
   }
@@ -61,12 +64,18 @@ const coldest = 0.5
 
 // Each sweep tries one move for each block. The same arguments always give the same places.
 pub fn place(parts: Parts, sweeps: Int, seed: Int) -> Placement {
+  claim are_boxes_of(parts.blocks, result.boxes)
+
   costs = Costs(parts)
   var rng = random.new(seed)
-  var placement = Placement.in_a_row(parts.blocks.map(block => block.outline()))
+  var placement = Placement.in_a_row(parts.blocks)
   for sweep in 0..sweeps {
+    invariant are_boxes_of(parts.blocks, placement.boxes)
+
     temperature = hottest * (coldest / hottest).pow(F64(sweep) / F64(sweeps))
     for block in 0..placement.boxes.size {
+      invariant are_boxes_of(parts.blocks, placement.boxes)
+
       move = propose(placement.boxes, block, costs.links_from[block], edit rng)
       allowance = -temperature * (1.0 - rng.float()).ln()
       if costs.change(placement.boxes, move) <= allowance { placement.apply_if_free(move) }
@@ -76,7 +85,15 @@ pub fn place(parts: Parts, sweeps: Int, seed: Int) -> Placement {
   placement
 }
 
+spec fn are_same_size(one: Rect, other: Rect) -> Bool {
+  one.right - one.left == other.right - other.left
+    and one.bottom - one.top == other.bottom - other.top
+}
+
 fn propose(boxes: [Rect], block: Size, links: [Link], edit rng: Rng) -> Move {
+  claim are_same_size(result.box, boxes[result.block])
+  claim are_same_size(result.other_box, boxes[result.other])
+
   box = boxes[block]
   other = Size(rng.below(boxes.size))
   if rng.chance(0.1) {

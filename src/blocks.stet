@@ -143,8 +143,28 @@ pub fn Block.outline(self) -> Rect {
   Rect { left: 0, top: 0, right: side, bottom: side }
 }
 
+// The point is on the box's edge, in the middle of this row or of its column. A tag is a single row
+// and a single column.
+pub spec fn Block.is_met_at(self, box: Rect, row: Int, at: Point) -> Bool {
+  middle = @name_band + row * cell_size + cell_size / 2
+  column_x = box.left + if @rows.size == 1 { (box.right - box.left) / 2 } else { middle }
+  row_y = box.top + if @rows.size == 1 { (box.bottom - box.top) / 2 } else { middle }
+  is_at(at, box.left, row_y)
+    or is_at(at, box.right, row_y)
+    or is_at(at, column_x, box.top)
+    or is_at(at, column_x, box.bottom)
+}
+
+spec fn is_at(at: Point, x: Int, y: Int) -> Bool {
+  Int.min_value() <= x <= Int.max_value()
+    and Int.min_value() <= y <= Int.max_value()
+    and identical(at, point(x, y))
+}
+
 // The two ends of a row, and then the two ends of its column.
 pub fn Block.anchors(self, box: Rect, row: Int) -> [Anchor; 4] {
+  claim every anchor in result { @is_met_at(box, row, anchor.at) }
+
   middle = @offset(row) + cell_size / 2
   (across, down) = if @is_tag() { (box.width() / 2, box.height() / 2) } else { (middle, middle) }
   [

@@ -1,8 +1,8 @@
 // Lays the poster out several times, and keeps the tidiest result.
-import ./blocks { Parts }
+import ./blocks { Parts, are_boxes_of }
 import ./geometry { Point, Rect }
 import ./placement { Placement, place }
-import ./routes { Route, plan }
+import ./routes { Route, join_every_link, plan }
 
 // There's a route for each link.
 pub data Layout { placement: Placement, routes: List<Route> }
@@ -13,8 +13,14 @@ const effort = 8_000_000
 // Counting crossings compares every two curves, and with more than this they're a tangle anyway.
 const max_links_to_compare = 500
 
+pub spec fn Layout.is_of(self, parts: Parts) -> Bool {
+  are_boxes_of(parts.blocks, @placement.boxes) and join_every_link(@routes, parts, @placement.boxes)
+}
+
 pub fn best(parts: Parts) -> Layout {
   require parts.blocks.size > 0
+
+  claim result.is_of(parts)
 
   // A small poster can afford many long tries, and a huge one gets a single short one.
   affordable_sweeps = effort / (parts.blocks.size + parts.links.size)
@@ -27,6 +33,8 @@ pub fn best(parts: Parts) -> Layout {
 }
 
 fn Layout.new(parts: Parts, sweeps: Int, seed: Int) -> Layout {
+  claim result.is_of(parts)
+
   placed = place(parts, sweeps, seed)
   Layout { placement: placed, routes: plan(parts, placed) }
 }

@@ -1,5 +1,5 @@
 // Chooses the side that each curve leaves from and arrives at, and its course between the blocks.
-import ./blocks { Anchor, Parts, Seat }
+import ./blocks { Anchor, Link, Parts, Seat }
 import ./detours
 import ./geometry { Bezier, Point, Rect }
 import ./placement { Placement, gap }
@@ -17,26 +17,53 @@ const lanes = [gap / 2, gap / 2 - 10, gap / 2 - 5]
 // Turning through one radian is as bad as this much more length.
 const turn_cost = 30.0
 
-// Returns a route for each link.
+spec fn Route.is_unbroken(self) -> Bool {
+  @pieces.size > 0
+    and identical(@pieces[0].start, @from)
+    and identical(@pieces[@pieces.size - 1].end, @to)
+    and every at in 1..@pieces.size { identical(@pieces[at].start, @pieces[at - 1].end) }
+}
+
+spec fn Route.runs_between(self, start: Anchor, end: Anchor) -> Bool {
+  @is_unbroken() and identical(@from, start.at) and identical(@to, end.at)
+}
+
+spec fn Route.runs_between_any(self, starts: [Anchor], ends: [Anchor]) -> Bool {
+  any start in starts {
+    any end in ends { @runs_between(start, end) }
+  }
+}
+
+spec fn meets(at: Point, seat: Seat, parts: Parts, boxes: [Rect]) -> Bool {
+  0 <= seat.block < min(parts.blocks.size, boxes.size)
+    and parts.blocks[seat.block].is_met_at(boxes[seat.block], seat.row, at)
+}
+
+// The route runs without a break from the row or column of one seat to that of the other.
+spec fn Route.joins(self, link: Link, parts: Parts, boxes: [Rect]) -> Bool {
+  @is_unbroken() and meets(@from, link.from, parts, boxes) and meets(@to, link.to, parts, boxes)
+}
+
+pub spec fn join_every_link(routes: [Route], parts: Parts, boxes: [Rect]) -> Bool {
+  routes.size == parts.links.size
+    and every at, route in routes { route.joins(parts.links[at], parts, boxes) }
+}
+
 pub fn plan(parts: Parts, placement: Placement) -> List<Route> {
+  claim join_every_link(result, parts, placement.boxes)
+
   boxes = placement.boxes
   keep_out = boxes.map(box => box.grown(clearance))
   lane_edges = lanes.map(lane => boxes.map(box => box.grown(lane)))
 
   var routes = List<Route>(), detour_count = 0
-  for link in parts.links {
+  for number, link in parts.links {
+    invariant routes.size == number
+    invariant every at, route in routes { route.joins(parts.links[at], parts, boxes) }
+
     starts = anchors(parts, boxes, link.from)
     ends = anchors(parts, boxes, link.to)
-    var sweeps = starts
-      .flat_map(start => ends.map(end => sweep(start, end)))
-      .map(route => (route.cost(), route))
-    sweeps.sort_by(((cost, _)) => cost)
-
-    // One that's much worse than the best is only clear because it swings far out.
-    acceptable = 1.4 * sweeps[0].0
-    if sweeps.first_where(
-      ((cost, route)) => cost <= acceptable and is_clear(route.pieces[1], keep_out)
-    ) is some((_, route)) {
+    if clear_sweep(starts, ends, keep_out) is some(route) {
       routes.push(route)
     } else {
       lane = detour_count % lanes.size
@@ -64,8 +91,38 @@ fn Route.new(start: Anchor, middle: [Bezier], end: Anchor) -> Route {
   Route { from: start.at, to: end.at, pieces }
 }
 
+// The best single curve between any two of these anchors that has nothing in its way.
+fn clear_sweep(starts: [Anchor], ends: [Anchor], keep_out: [Rect]) -> Route? {
+  claim if result is some(route) { route.runs_between_any(starts, ends) }
+
+  var sweeps = List<(F64, Route)>()
+  for start in starts {
+    invariant every each in sweeps { each.1.runs_between_any(starts, ends) }
+
+    for end in ends {
+      invariant every each in sweeps { each.1.runs_between_any(starts, ends) }
+
+      route = sweep(start, end)
+      prove route.runs_between_any(starts, ends)
+      sweeps.push((route.cost(), route))
+    }
+  }
+
+  sweeps.sort_by(((cost, _)) => cost)
+  prove every each in sweeps { each.1.runs_between_any(starts, ends) }
+
+  // One that's much worse than the best is only clear because it swings far out.
+  acceptable = 1.4 * sweeps[0].0
+  (_, best) = try sweeps.first_where(
+    ((cost, route)) => cost <= acceptable and is_clear(route.pieces[1], keep_out)
+  )
+  best
+}
+
 // A single curve from one anchor to the other, whatever is in its way.
 fn sweep(start: Anchor, end: Anchor) -> Route {
+  claim result.runs_between(start, end)
+
   from = Knot { at: start.ahead(lead), heading: start.outward }
   to = Knot { at: end.ahead(lead), heading: end.outward.scale(-1.0) }
   Route(start, [join(from, to, 0.42, 0.42)], end)
@@ -107,6 +164,8 @@ fn join(from: Knot, to: Knot, from_slack: F64, to_slack: F64) -> Bezier {
 
 // Draws a smooth curve along a detour, whose straight steps are known to be clear.
 fn rounded(start: Anchor, detour: [Point], end: Anchor, keep_out: [Rect]) -> Route {
+  claim result.runs_between(start, end)
+
   var points: List<Point> = [start.ahead(lead)]
   points.extend(detour)
   points.push(end.ahead(lead))
@@ -148,6 +207,8 @@ const slacks = [
 ]
 
 fn roundest_join(from: Knot, to: Knot, keep_out: [Rect]) -> Bezier {
+  claim identical(result.start, from.at) and identical(result.end, to.at)
+
   for (from_slack, to_slack) in slacks {
     curve = join(from, to, from_slack, to_slack)
     if is_clear(curve, keep_out) { return curve }

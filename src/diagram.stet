@@ -13,7 +13,7 @@ const min_grid_size = 3
 
 pub fn possible_pairings(size: Int) -> Int { size * (size - 1) / 2 }
 
-spec fn Diagram.times_shown(self, pairing: Pairing) -> Int {
+pub spec fn Diagram.times_shown(self, pairing: Pairing) -> Int {
   @grids.sum(grid => grid.cells.count(cell => cell == pairing))
     + @curves.count(curve => curve == pairing)
 }
@@ -22,8 +22,21 @@ spec fn Grid.has_place_for(self, pairing: Pairing) -> Bool {
   @rows.has(pairing.first) and @rows.has(pairing.second)
 }
 
+// Each grid has a place for each of its cells, and for none of the curves.
+pub spec fn Diagram.has_cells_in_place(self) -> Bool {
+  cells_fit = every grid in @grids {
+    every cell in grid.cells { grid.has_place_for(cell) }
+  }
+
+  curves_stay_out = every grid in @grids {
+    every curve in @curves { not grid.has_place_for(curve) }
+  }
+
+  cells_fit and curves_stay_out
+}
+
 // Each pairing fills two of the cells that are off the diagonal.
-spec fn Grid.is_filled_to(self, density: Percent) -> Bool {
+pub spec fn Grid.is_filled_to(self, density: Percent) -> Bool {
   100 * 2 * @cells.size >= density * (@rows.size * @rows.size - @rows.size)
 }
 
@@ -43,15 +56,7 @@ pub fn Diagram.new(pairings: [Pairing], cluster_of: [Int], density: Percent) -> 
     result.times_shown(pairing) == pairings.count(each => each == pairing)
   }
 
-  // A grid has a place for each of its cells, and for none of the curves.
-  claim every grid in result.grids {
-    every cell in grid.cells { grid.has_place_for(cell) }
-  }
-
-  claim every grid in result.grids {
-    every curve in result.curves { not grid.has_place_for(curve) }
-  }
-
+  claim result.has_cells_in_place()
   claim every grid in result.grids { grid.is_filled_to(density) }
   claim every grid in result.grids { grid.rows.size >= 3 }
   claim result.repeats_no_row()
@@ -59,6 +64,8 @@ pub fn Diagram.new(pairings: [Pairing], cluster_of: [Int], density: Percent) -> 
   var diagram = Diagram { grids: [], curves: pairings }
   last_cluster = cluster_of.max() else return diagram
   for cluster in 0..last_cluster + 1 {
+    invariant diagram.has_cells_in_place()
+    invariant diagram.repeats_no_row()
     invariant every grid in diagram.grids {
       every ingredient in grid.rows { cluster_of.get(ingredient) is some(home) and home < cluster }
     }
@@ -70,6 +77,10 @@ pub fn Diagram.new(pairings: [Pairing], cluster_of: [Int], density: Percent) -> 
     if 100 * cells.size < density * possible_pairings(rows.size) { continue }
 
     arrange(edit rows, cells)
+
+    // Ordering the rows doesn't change which ingredients they are.
+    prove every each: Ingredient { rows.has(each) == (cluster_of.get(each) == cluster) }
+
     diagram.curves.retain(pairing => not is_inside(pairing, cluster_of, cluster))
     diagram.grids.push(Grid { rows, cells })
   }

@@ -72,6 +72,7 @@ fn add_recipes(edit book: Cookbook, file: cli.File?, out: cli.File?) {
 fn draw(book: Cookbook, options: Options) -> Text {
   threshold = Threshold { together: options.together, overlap: options.overlap }
   found = pairings.find(book.recipes, book.names.size, threshold)
+  proof pairings.each_is_found_once(found, book.recipes, threshold)
   if found.is_empty() {
     io.print_error("pairing-blocks: no pair qualifies, so try a lower --together or --overlap")
   }

@@ -34,13 +34,15 @@ spec fn qualifies(
     and 100 * both >= threshold.overlap * using_either(recipes, first, second)
 }
 
-// Each pairing qualifies, and has the right count.
+// It qualifies, and has the right count.
+pub spec fn Pairing.is_right(self, recipes: [Recipe], threshold: Threshold) -> Bool {
+  @first < @second
+    and qualifies(recipes, @first, @second, threshold)
+    and @recipes == using_both(recipes, @first, @second)
+}
+
 spec fn are_right(found: [Pairing], recipes: [Recipe], threshold: Threshold) -> Bool {
-  every pairing in found {
-    pairing.first < pairing.second
-      and qualifies(recipes, pairing.first, pairing.second, threshold)
-      and pairing.recipes == using_both(recipes, pairing.first, pairing.second)
-  }
+  every pairing in found { pairing.is_right(recipes, threshold) }
 }
 
 pub spec fn times_listed(found: [Pairing], first: Ingredient, second: Ingredient) -> Int {
@@ -97,6 +99,14 @@ pub fn find(recipes: [Recipe], ingredient_count: Size, threshold: Threshold) -> 
   }
 
   found
+}
+
+pub proof fn each_is_found_once(found: [Pairing], recipes: [Recipe], threshold: Threshold) {
+  require are_right(found, recipes, threshold), are_complete(found, recipes, threshold)
+
+  claim every pairing: Pairing {
+    found.count(each => each == pairing) == Int(pairing.is_right(recipes, threshold))
+  }
 }
 
 // For each ingredient, the positions of the recipes that use it.

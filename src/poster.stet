@@ -5,9 +5,9 @@ import ./cookbook { Cookbook }
 import ./diagram { Diagram }
 import ./drawing { Pen, dot, grid_ink, neutral, paper, text_color }
 import ./geometry { Rect }
-import ./layout
+import ./layout { Layout }
 import ./lettering { text_width }
-import ./pairings { Percent, Threshold }
+import ./pairings { Pairing, Percent, Threshold }
 
 // The choices that the poster tells its reader about.
 pub data Caption { title: Str, threshold: Threshold, density: Percent }
@@ -23,6 +23,15 @@ const key_height = 140
 type Figure { shapes: Html, bounds: Rect }
 
 pub fn render(book: Cookbook, diagram: Diagram, caption: Caption) -> Text {
+  // The diagram shows just the pairings that qualify, each once, by the numbers that the key
+  // prints.
+  proved require every pairing: Pairing {
+    diagram.times_shown(pairing) == Int(pairing.is_right(book.recipes, caption.threshold))
+  }
+
+  proved require every grid in diagram.grids { grid.is_filled_to(caption.density) }
+  proved require diagram.has_cells_in_place(), diagram.repeats_no_row()
+
   counts = (diagram.grids.flat_map(grid => copy grid.cells) + diagram.curves).map(
     pairing => pairing.recipes
   )
@@ -32,7 +41,11 @@ pub fn render(book: Cookbook, diagram: Diagram, caption: Caption) -> Text {
   full_strength = counts.sorted().get(counts.size * 98 / 100) else fewest
   pen = Pen { names: book.names, full_strength }
   parts = Parts(diagram, book.names)
-  figure = if counts.is_empty() { empty_figure() } else { draw_figure(diagram, parts, pen) }
+  figure = if counts.is_empty() {
+    empty_figure()
+  } else {
+    draw_figure(diagram, parts, layout.best(parts), pen)
+  }
 
   paired = parts.blocks.sum(block => block.rows.size)
   cell_count = counts.size - diagram.curves.size
@@ -69,8 +82,11 @@ pub fn render(book: Cookbook, diagram: Diagram, caption: Caption) -> Text {
   page.xml()
 }
 
-fn draw_figure(diagram: Diagram, parts: Parts, pen: Pen) -> Figure {
-  laid_out = layout.best(parts)
+fn draw_figure(diagram: Diagram, parts: Parts, laid_out: Layout, pen: Pen) -> Figure {
+  // This is where the proofs stop. test/read_back.py checks what's drawn from here.
+  proved require parts.has_grids_of(diagram), parts.has_curves_of(diagram)
+  proved require parts.repeats_no_ingredient(), laid_out.is_of(parts)
+
   var cards = List<Html>(), inks = List<Text>()
   for number, block in parts.blocks {
     box = laid_out.placement.boxes[number]

@@ -18,6 +18,10 @@ test "the longest name fits" {
   expect sample().blocks[0].name_band > text_width(names[2], name_size)
 }
 
+test "a lone name fits its tag, with room at both ends" (name: Text) {
+  expect Block([0], [name]).outline().width() >= text_width(name, name_size) + 18
+}
+
 test "anchors are at the ends of an ingredient's row and column" {
   block = Block { rows: [0, 1, 2], name_band: 100 }
   box = block.outline().moved_to(1000, 2000)

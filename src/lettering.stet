@@ -11,15 +11,27 @@ const ascii_widths = [
   556, 556, 333, 500, 278, 556, 500, 722, 500, 500, 500, 334, 260, 334, 584,
 ]
 
-// For each terminal column of any other character. It errs on the wide side.
-const other_width = 700
+// Common lower-case letters that are about as wide as an m.
+const broad_letters = "æœψωфшщыюљњҗҡҥӕաթխպտփֆև"
+
+// Beyond ASCII, this errs on the wide side.
+fn width_of(c: Char) -> Int {
+  if ascii_widths.get(Int(c) - 32) is some(width) { return width }
+
+  columns = unicode.char_width(c)
+  may_be_emoji = unicode.category(c) == :other_symbol
+  is_drawn_as_box = unicode.category(c) == :control
+  if columns == 2 or may_be_emoji { return 1400 }
+  if columns == 0 and not is_drawn_as_box { return 0 }
+
+  is_narrow = unicode.is_letter(c) and not unicode.is_upper(c) and not broad_letters.chars.has(c)
+  if is_narrow { 700 } else { 1060 }
+}
 
 pub fn text_width(text: Str, font_size: Int) -> Int {
   var thousandths = 0
   unaccented = unicode.nfd(text)
-  for c in unaccented.chars {
-    thousandths += (ascii_widths.get(Int(c) - 32) else (other_width * unicode.char_width(c)))
-  }
+  for c in unaccented.chars { thousandths += width_of(c) }
 
   (thousandths * font_size).ceil_div(1000)
 }

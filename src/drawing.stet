@@ -84,7 +84,7 @@ fn density_label(block: Block, filled: Int, ink: Str) -> Html {
   possible = possible_pairings(block.rows.size)
   middle = block.name_band / 2
   """
-    <g text-anchor='middle' fill='{ink}'>
+    <g class='corner' text-anchor='middle' fill='{ink}'>
     <text x='{middle}' y='{middle + 1}' font-size='22' font-weight='bold'>{100 * filled / possible}%</text>
     <text x='{middle}' y='{middle + 16}' font-size='10'>{filled} of {possible}</text>
     </g>

@@ -31,6 +31,17 @@ test "the heading counts what's drawn" with scenarios {
   })
 }
 
+test "the defaults are those in README.md" with scenarios {
+  with_tool(() => {
+    recipes = pesto.repeat(3)
+    result = run_command("", input: recipes)
+    expect result == run_command("--together 3 --overlap 20 --density 60", input: recipes)
+    expect result.stdout.contains(">What goes with what</text>")
+    expect result.stdout.contains("share at least 3 recipes, and at least 20% of the recipes")
+    expect result.stdout.contains("Each grid has at least 60% of")
+  })
+}
+
 test "a poster with no pairings says so" with scenarios {
   with_tool(() => {
     result = run_command(each("", "pesto", "pesto -n 9223372036854775807"))

@@ -73,7 +73,7 @@ pub fn render(book: Cookbook, diagram: Diagram, caption: Caption) -> Text {
     <g class='figure' transform='translate({shift_x} {heading_height - figure.bounds.top})'>
     {figure.shapes}
     </g>
-    <g transform='translate({margin} {key_top + 20})'>
+    <g class='key' transform='translate({margin} {key_top + 20})'>
     {draw_key(pen, fewest, caption)}
     </g>
     </svg>

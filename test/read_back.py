@@ -7,9 +7,10 @@ import random
 import re
 import subprocess
 import xml.etree.ElementTree as xml
-from collections import Counter
+from collections import Counter, namedtuple
 
 CELL = 22
+MARGIN = 5  # This is room for a dot, a wide stroke or a letter's tail.
 
 
 def numbers(text):
@@ -65,6 +66,7 @@ def count_in_tooltip(element, pair):
 
 def read_grid(grid, density):
     assert grid.right - grid.left == grid.bottom - grid.top, "a grid isn't square"
+    assert len(grid.names) >= 3
     shown = []
     for group in with_class(grid.element, "cells"):
         cell, mirrored = [
@@ -79,51 +81,104 @@ def read_grid(grid, density):
 
     possible = len(list(itertools.combinations(grid.names, 2)))
     assert 100 * len(shown) >= density * possible, f"{grid.names} is too sparse"
+    corner = [each.text for each in only(with_class(grid.element, "corner"))]
+    assert corner == [f"{100 * len(shown) // possible}%", f"{len(shown)} of {possible}"], corner
     return shown
 
 
-def points_along(path):
+def bounds(points):
+    xs, ys = [point.real for point in points], [point.imag for point in points]
+    return min(xs), min(ys), max(xs), max(ys)
+
+
+def enters(piece, block):
+    """Halves a Bézier curve until it's clear or tiny, since samples could step over a tag."""
+    left, top, right, bottom = bounds(piece)
+    if not block.overlaps(left, top, right, bottom):
+        return False
+    if max(right - left, bottom - top) < 0.1:
+        return True
+    return any(enters([a, (a + b) / 2, (a + 2 * b + c) / 4, (a + 3 * b + 3 * c + d) / 8], block)
+               for a, b, c, d in (piece, piece[::-1]))
+
+
+def control_points(path):
     values = numbers(path.get("d"))
-    points = [complex(x, y) for x, y in zip(values[::2], values[1::2])]
-    for at in range(0, len(points) - 1, 3):
-        a, b, c, d = points[at:at + 4]
-        for step in range(17):
-            t = step / 16
-            point = (1 - t)**3 * a + 3 * (1 - t)**2 * t * b + 3 * (1 - t) * t**2 * c + t**3 * d
-            yield point.real, point.imag
+    return [complex(x, y) for x, y in zip(values[::2], values[1::2])]
 
 
-def read_curve(path, blocks, is_on_page):
-    points = list(points_along(path))
-    xs, ys = zip(*points)
-    assert is_on_page(min(xs), min(ys)) and is_on_page(max(xs), max(ys))
+def read_curve(path, blocks, room):
+    points = control_points(path)
+    around = bounds(points)
+    assert room.holds(*around), "a curve leaves the figure"
     for block in blocks:
-        if block.overlaps(min(xs), min(ys), max(xs), max(ys)):
-            assert not any(block.overlaps(x, y, x, y) for x, y in points), "a curve enters a block"
+        if block.overlaps(*around):
+            for at in range(0, len(points) - 1, 3):
+                assert not enters(points[at:at + 4], block), "a curve enters a block"
 
-    pair = [only([name for block in blocks for name in block.names_met_at(*end)])
+    pair = [only([name for block in blocks for name in block.names_met_at(end.real, end.imag)])
             for end in (points[0], points[-1])]
     return tuple(sorted(pair)), count_in_tooltip(path, pair)
 
 
-def read_poster(svg, density):
-    page = xml.fromstring(svg)
-    shift_x, shift_y = numbers(only(with_class(page, "figure")).get("transform"))
+class Room:
+    """The part of the page between the line under the heading and the line over the key."""
 
-    def is_on_page(x, y):
-        return 0 < x + shift_x < int(page.get("width")) and 0 < y + shift_y < int(page.get("height"))
+    def __init__(self, page):
+        self.shift_x, self.shift_y = numbers(only(with_class(page, "figure")).get("transform"))
+        self.width = int(page.get("width"))
+        _, self.top, _, _, self.bottom, _ = numbers(only(page.findall("{*}path")).get("d"))
+        assert all(float(line.get("y")) + MARGIN < self.top for line in page.findall("{*}text"))
+        _, key_top = numbers(only(with_class(page, "key")).get("transform"))
+        assert self.bottom + MARGIN < key_top < int(page.get("height"))
 
+    def holds(self, left, top, right, bottom):
+        return (MARGIN < left + self.shift_x and right + self.shift_x < self.width - MARGIN
+                and self.top + MARGIN < top + self.shift_y
+                and bottom + self.shift_y < self.bottom - MARGIN)
+
+
+Figure = namedtuple("Figure", "grids names cells curves")
+
+
+def read_figure(page, density):
+    room = Room(page)
     grids = [Block(each) for each in with_class(page, "grid")]
     blocks = grids + [Block(each) for each in with_class(page, "tag")]
-    names = [name for block in blocks for name in block.names]
-    assert len(names) == len(set(names)), "an ingredient is drawn twice"
     for block in blocks:
-        assert is_on_page(block.left, block.top) and is_on_page(block.right, block.bottom)
+        assert room.holds(block.left, block.top, block.right, block.bottom), "a block leaves the figure"
     for one, other in itertools.combinations(blocks, 2):
         assert not one.overlaps(other.left, other.top, other.right, other.bottom)
 
-    cells = [pairing for grid in grids for pairing in read_grid(grid, density)]
-    return cells, [read_curve(path, blocks, is_on_page) for path in with_class(page, "curve")]
+    paths = with_class(page, "curve")
+    dots = {complex(float(dot.get("cx")), float(dot.get("cy"))) for dot in page.findall(".//{*}circle")}
+    assert dots == {control_points(path)[end] for path in paths for end in (0, -1)}
+    return Figure(grids,
+                  names=[name for block in blocks for name in block.names],
+                  cells=[pairing for grid in grids for pairing in read_grid(grid, density)],
+                  curves=[read_curve(path, blocks, room) for path in paths])
+
+
+def counted(count, noun):
+    return f"{count:,} {noun}{'' if count == 1 else 's'}"
+
+
+def check_heading(page, figure, recipes):
+    ingredients = {name.lower() for recipe in recipes for name in recipe}
+    _, summary = page.findall("{*}text")
+    assert summary.text.split(" · ") == [
+        counted(len(recipes), "recipe"),
+        f"{len(figure.names):,} of {counted(len(ingredients), 'ingredient')} paired",
+        f"{counted(len(figure.cells), 'pairing')} in {counted(len(figure.grids), 'grid')}",
+        counted(len(figure.curves), "curve"),
+    ], summary.text
+
+
+def check_key(page, together, overlap, density):
+    key = "".join(only(with_class(page, "key")).itertext())
+    share = f", and at least {overlap}% of the recipes that use either one" if overlap else ""
+    assert f"if they share at least {counted(together, 'recipe')}{share}." in key, key
+    assert f"Each grid has at least {density}% of its possible pairings" in key, key
 
 
 def qualifying(recipes, together, overlap):
@@ -140,9 +195,14 @@ def check(recipes, together, overlap, density):
     options = [f"--together={together}", f"--overlap={overlap}", f"--density={density}"]
     run = subprocess.run([os.environ["PROGRAM"], *options], input=text.encode(), capture_output=True)
     assert run.returncode == 0, run.stderr
-    cells, curves = read_poster(run.stdout, density)
-    assert sorted(cells + curves) == sorted(qualifying(recipes, together, overlap)), options
-    return Counter(cells=len(cells), curves=len(curves))
+    page = xml.fromstring(run.stdout)
+    figure = read_figure(page, density)
+    expected = qualifying(recipes, together, overlap)
+    assert sorted(figure.cells + figure.curves) == sorted(expected), options
+    assert sorted(figure.names) == sorted({name for pair, _ in expected for name in pair}), options
+    check_heading(page, figure, recipes)
+    check_key(page, together, overlap, density)
+    return Counter(cells=len(figure.cells), curves=len(figure.curves))
 
 
 def made_up_recipes(rng, count, cuisines):
@@ -167,6 +227,12 @@ def main():
     odd_names = ["</text>", "m&m's", '"jam"', "豆腐", "crème", "🌶", "]]>", "w" * 300]
     check([odd_names, ["豆腐", "<svg>"]], 1, 0, 60)
     check([], 1, 0, 60)
+
+    # A ring has 4 of its 6 pairings, which is rounded down to 66%.
+    assert check([["a", "b"], ["b", "c"], ["c", "d"], ["d", "a"]], 1, 0, 0)["cells"] == 4
+
+    # 999 is the last count that fits in a cell.
+    assert check([["a", "b", "c"]] * 999 + [["a", "b"]], 1, 0, 60)["cells"] == 3
 
     large = check(made_up_recipes(rng, 100_000, 250), 3, 5, 60)
     assert large["cells"] > 5000 and large["curves"] > 1000, large

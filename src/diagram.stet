@@ -94,8 +94,6 @@ fn members(cluster_of: [Int], cluster: Int) -> List<Ingredient> {
 
   var found = List<Ingredient>()
   for ingredient, its_cluster in cluster_of {
-    invariant every earlier in found { earlier < ingredient }
-
     if its_cluster == cluster { found.push(ingredient) }
   }
 

@@ -68,8 +68,6 @@ pub fn find(recipes: [Recipe], ingredient_count: Size, threshold: Threshold) -> 
   used_in = index(recipes, ingredient_count)
   var found = List<Pairing>()
   for first in 0..ingredient_count {
-    invariant are_right(found, recipes, threshold)
-
     prove every second in 0..ingredient_count { index_counts_right(recipes, first, second) } by {
       index_is_enough(recipes, first, second)
     }

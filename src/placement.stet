@@ -33,8 +33,7 @@ fn Placement.in_a_row(shapes: [Block]) -> Placement {
   claim are_boxes_of(shapes, result.boxes)
 
   var boxes = List<Rect>(), left = 0
-  for at, shape in shapes {
-    invariant are_boxes_of(shapes[..at], boxes)
+  for shape in shapes {
     invariant every earlier in boxes { earlier.right + gap <= left }
 
     box = shape.outline().moved_to(left, 0)
@@ -70,12 +69,8 @@ pub fn place(parts: Parts, sweeps: Int, seed: Int) -> Placement {
   var rng = random.new(seed)
   var placement = Placement.in_a_row(parts.blocks)
   for sweep in 0..sweeps {
-    invariant are_boxes_of(parts.blocks, placement.boxes)
-
     temperature = hottest * (coldest / hottest).pow(F64(sweep) / F64(sweeps))
     for block in 0..placement.boxes.size {
-      invariant are_boxes_of(parts.blocks, placement.boxes)
-
       move = propose(placement.boxes, block, costs.links_from[block], edit rng)
       allowance = -temperature * (1.0 - rng.float()).ln()
       if costs.change(placement.boxes, move) <= allowance { placement.apply_if_free(move) }

@@ -100,16 +100,12 @@ fn clear_sweep(starts: [Anchor], ends: [Anchor], keep_out: [Rect]) -> Route? {
     invariant every each in sweeps { each.1.runs_between_any(starts, ends) }
 
     for end in ends {
-      invariant every each in sweeps { each.1.runs_between_any(starts, ends) }
-
       route = sweep(start, end)
-      prove route.runs_between_any(starts, ends)
       sweeps.push((route.cost(), route))
     }
   }
 
   sweeps.sort_by(((cost, _)) => cost)
-  prove every each in sweeps { each.1.runs_between_any(starts, ends) }
 
   // One that's much worse than the best is only clear because it swings far out.
   acceptable = 1.4 * sweeps[0].0

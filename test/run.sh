@@ -54,6 +54,10 @@ for input in $names; do
   done
 done
 
+# A pipe doesn't say which file its text came from.
+cat in | expect_exit 2 "$PROGRAM" -o in
+cmp original in
+
 # A file that isn't an input is replaced, even through a link or if it has the same contents.
 ln -s other latest
 expect_exit 0 "$PROGRAM" soft -o latest

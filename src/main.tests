@@ -81,6 +81,21 @@ test "an input is safe wherever it stands among the others" with scenarios {
   })
 }
 
+test "a file of recipes survives --out, whatever the command was given" (more: Text)
+    with scenarios {
+  recipes = pesto + more
+  with_tool(() => {
+    write_file("mine", recipes)
+
+    // `-o *.txt` makes the first file the output, and only the others inputs.
+    inputs = each("", "pesto", "mine")
+    piped = each("", recipes[..], "basil, garlic")
+    result = run_command("-o mine {inputs}", input: piped)
+    expect read_file("mine") == recipes
+    expect result.exit_code != 0
+  })
+}
+
 test "numbers that are out of range are refused" with scenarios {
   with_tool(() => {
     result = run_command(each("-d 101", "-d 0.6", "-d -1", "--overlap 101", "-n 0"))

@@ -5,7 +5,7 @@
 - **Is it one filled cell for each pairing, or two?** A grid has the same ingredients down and across, so a pairing fills its cell on both sides of the diagonal. A row or a column can then be read by itself.
 - **Does every dense group have to become a grid?** The spec says "only if". Dense groups can overlap, and an ingredient is drawn once, so the search picks among them and may miss one. Its pairings are then curves.
 - **Are "tomato" and "tomatoes" one ingredient?** Not here. Plurals, synonyms and amounts aren't understood.
-- **Is a file that's piped in a file that I gave the command (rule 6)?** Not here. A pipe doesn't say where its text came from, so `cat recipes.txt | main -o recipes.txt` replaces that file. Files that are read by name or with `<` are safe.
+- **May `--out` replace a file that isn't a poster?** Not here. A pipe doesn't say where its text came from, so any such file could be the recipes (rule 6). The alternative is a `--force` option.
 
 ## Rules that must always hold
 1. Every pairing that qualifies is on my poster, inside a grid or as a curve, and never both. No other pairing is.

@@ -86,17 +86,40 @@ fn draw(book: Cookbook, options: Options) -> Text {
   })
 }
 
+// A pipe doesn't say which file its recipes came from, so a file is only replaced if it's empty or
+// is a poster.
+fn is_safe_to_write(out: cli.File?) -> Bool {
+  named = out else return true
+  is_printed = named.text() is "/dev/stdout" | "/dev/fd/1"
+  target = io.stat(named.path()) else return true
+  if is_printed or target.kind != :file or target.size == 0 { return true }
+
+  io.open(named.path()).read_exact(0, poster.opening.size) == poster.opening.bytes
+}
+
+fn write_poster(svg: Str, out: cli.File?) {
+  if not is_safe_to_write(out) {
+    fail Failure {
+      exit_code: bad_argument,
+      message: "--out names a file that isn't a poster. If you don't need it, remove it first",
+    }
+  }
+
+  io.save_or_print(out?.path(), add => add(svg))
+}
+
 fn run(options: Options) {
-  // Nothing is written but the poster, and only if every input was accepted.
+  // Nothing is written but the poster, and only if every input and the output were accepted.
   claim never uses files except [files.read, io.save_or_print]
   claim before io.save_or_print(_, _) { add_recipes never failed and refuse_if_output never failed }
+  claim before io.save_or_print(_, _) { last is_safe_to_write returned true }
 
   var book = Cookbook()
   if options.files.is_empty() { add_recipes(edit book, none, options.out) }
   for file in options.files { add_recipes(edit book, file, options.out) }
 
   svg = draw(book, options)
-  io.save_or_print(options.out?.path(), add => add(svg)) catch e {
+  write_poster(svg, options.out) catch io.Error(e) {
     fail Failure { exit_code: lost_output, message: "couldn't write the poster: {e}" }
   }
 }

@@ -92,7 +92,7 @@ test "a file of recipes survives --out, whatever the command was given" (more: T
     piped = each("", recipes[..], "basil, garlic")
     result = run_command("-o mine {inputs}", input: piped)
     expect read_file("mine") == recipes
-    expect result.exit_code != 0
+    expect result.exit_code == 2
   })
 }
 

@@ -12,6 +12,9 @@ import ./pairings { Pairing, Percent, Threshold }
 // The choices that the poster tells its reader about.
 pub data Caption { title: Str, threshold: Threshold, density: Percent }
 
+// How every poster begins.
+pub const opening = "<svg "
+
 const margin = 56
 const title_size = 40
 const summary_size = 16

@@ -57,14 +57,25 @@ done
 # A pipe doesn't say which file its text came from.
 cat in | expect_exit 2 "$PROGRAM" -o in
 cmp original in
+for output in $names other; do
+  sort in | expect_exit 2 "$PROGRAM" -o $output
+  expect_text err "isn't a poster"
+  cmp original $output
+done
 
-# A file that isn't an input is replaced, even through a link or if it has the same contents.
-ln -s other latest
-expect_exit 0 "$PROGRAM" soft -o latest
-cmp piped.svg other
-cp original other
-cat in | "$PROGRAM" -o other
-cmp piped.svg other
+# An empty file or an earlier poster is replaced, even through a link.
+: > poster.svg
+ln -s poster.svg latest
+expect_exit 0 "$PROGRAM" soft -o latest --title Earlier
+expect_text poster.svg Earlier
+cat in | "$PROGRAM" -o latest
+cmp piped.svg poster.svg
+
+# Printing replaces nothing.
+for output in /dev/stdout /dev/fd/1; do
+  { echo '<body>'; "$PROGRAM" in -o $output; } > page.html
+  { echo '<body>'; cat piped.svg; } | cmp - page.html
+done
 
 expect_exit 2 "$PROGRAM" missing
 expect_text err 'no such file or folder'

@@ -77,6 +77,18 @@ for output in /dev/stdout /dev/fd/1; do
   { echo '<body>'; cat piped.svg; } | cmp - page.html
 done
 
+# An output that can't be reached isn't the input's fault.
+ln -s loop loop
+for output in loop nowhere/poster.svg in/poster.svg folder "$(printf '%0300d' 0)"; do
+  expect_exit 3 "$PROGRAM" in -o "$output"
+  expect_text err "couldn't write the poster"
+  expect_exit 3 "$PROGRAM" -o "$output" < in
+  cat in | expect_exit 3 "$PROGRAM" -o "$output"
+done
+
+# A device, such as a terminal, can be both the input and the output.
+expect_exit 0 "$PROGRAM" -o /dev/null < /dev/null
+
 expect_exit 2 "$PROGRAM" missing
 expect_text err 'no such file or folder'
 

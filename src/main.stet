@@ -33,6 +33,10 @@ const bad_recipe = 1
 const bad_argument = 2
 const lost_output = 3
 
+fn cannot_write(cause: io.Error) -> Failure {
+  Failure { exit_code: lost_output, message: "couldn't write the poster: {cause}" }
+}
+
 // Reads standard input if there's no file. Refuses an input that saving to `out` would replace.
 fn read_input(file: cli.File?, out: cli.File?) -> List<u8> {
   if file is some(named) {
@@ -50,7 +54,8 @@ fn read_input(file: cli.File?, out: cli.File?) -> List<u8> {
 
 fn refuse_if_output(input: io.Stat?, out: cli.File?) {
   (some(source), some(named)) = (input, out) else return
-  if io.stat(named.path()) is some(target) and source.is_same_file(target) {
+  existing = io.stat(named.path()) catch e { fail cannot_write(e) }
+  if existing is some(target) and target.kind == :file and source.is_same_file(target) {
     fail Failure {
       exit_code: bad_argument,
       message: "the poster would replace the recipes in {named.text()}",
@@ -119,9 +124,7 @@ fn run(options: Options) {
   for file in options.files { add_recipes(edit book, file, options.out) }
 
   svg = draw(book, options)
-  write_poster(svg, options.out) catch io.Error(e) {
-    fail Failure { exit_code: lost_output, message: "couldn't write the poster: {e}" }
-  }
+  write_poster(svg, options.out) catch io.Error(e) { fail cannot_write(e) }
 }
 
 fn main() -> u8 {

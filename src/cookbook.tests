@@ -35,6 +35,10 @@ test "a title is optional, and may have commas and colons" {
   expect lists("Soup: hot, sour: tofu, vinegar") == ["tofu+vinegar"]
 }
 
+test "a colon among the ingredients doesn't make a title of those before it" {
+  expect lists("Pie: flour, butter, filling: apples, sugar") fails BadLine { number: 1, .. }
+}
+
 test "blank lines, comments and stray commas are skipped" {
   expect lists("# mine\n\n  \n,egg,, milk,\n") == ["egg+milk"]
   expect lists("").is_empty()

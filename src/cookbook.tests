@@ -102,6 +102,25 @@ const pantry: List<Text> = [
 type Shelf = Int where 0 <= it < 10
 type Listed = List<Shelf> where it.size > 0
 
+// What cooks add to a list.
+const asides: List<Text> = [
+  "optional: lemon",
+  "water (1:2)",
+  "see https://example.com",
+  "to serve:",
+]
+
+test "no listed ingredient is quietly dropped, wherever an aside stands" (
+  listed: Listed,
+  seed: u8,
+) {
+  var items = listed.map(shelf => copy pantry[shelf])
+  items.insert(Int(seed) % (items.size + 1), each(asides))
+  title = each("Pie", "Hot, sour soup", "Soup: the sequel")
+  book = cookbook_of("{title}: {items.join(", ")}") catch BadLine(_) { return }
+  for shelf in listed { expect book.names.has(pantry[shelf]) }
+}
+
 // Up to three spaces and invisible characters.
 fn padding(edit rng: Rng) -> Text {
   var text = ""

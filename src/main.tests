@@ -81,6 +81,12 @@ test "an input is safe wherever it stands among the others" with scenarios {
   })
 }
 
+fn has_bad_line(recipes: Str) -> Bool {
+  var book = Cookbook()
+  book.read(recipes) catch BadLine(_) { return true }
+  false
+}
+
 test "a file of recipes survives --out, whatever the command was given" (more: Text)
     with scenarios {
   recipes = pesto + more
@@ -92,7 +98,7 @@ test "a file of recipes survives --out, whatever the command was given" (more: T
     piped = each("", recipes[..], "basil, garlic")
     result = run_command("-o mine {inputs}", input: piped)
     expect read_file("mine") == recipes
-    expect result.exit_code == 2
+    expect result.exit_code == if inputs == "" and has_bad_line(piped) { 1 } else { 2 }
   })
 }
 

@@ -24,6 +24,7 @@ pub spec fn are_numbered_below(recipes: [Recipe], limit: Int) -> Bool {
 pub table Problem | message: Str {
   not_utf8        | "the line isn't UTF-8"
   no_ingredients  | "the recipe has no ingredients (write it on one line, as in Pesto: basil, garlic)"
+  unclear_title   | "it isn't clear which colon ends the title (keep only that one)"
 }
 
 pub data BadLine { number: Int, problem: Problem }
@@ -43,6 +44,8 @@ pub fn Cookbook.read(edit self, contents: [u8]) {
     trimmed = unicode.trim_where(line, c => c.is_space() or is_invisible(c))
     if trimmed.is_empty() or trimmed.starts_with("#") { continue }
 
+    if has_unclear_title(line) { fail BadLine { number, problem: :unclear_title } }
+
     names = listed_names(line)
     if names.is_empty() { fail BadLine { number, problem: :no_ingredients } }
 
@@ -50,6 +53,13 @@ pub fn Cookbook.read(edit self, contents: [u8]) {
     for name in names { _ = ingredients.add(@find_or_add(name)) }
     @recipes.push(Recipe { ingredients })
   }
+}
+
+// What's between two colons may be a part of the title, but with a comma it may be ingredients.
+fn has_unclear_title(line: Str) -> Bool {
+  (before_last, _) = line.cut_last(':')
+  (_, some(between)) = before_last.cut(':') else return false
+  between.has(',')
 }
 
 // The title ends at the last colon, since titles have colons more often than ingredients do.

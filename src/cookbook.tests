@@ -32,11 +32,12 @@ fn lists(contents: [u8]) -> List<Text> {
 
 test "a title is optional, and may have commas and colons" {
   expect lists("Pesto: basil, pine nuts\nrice, beans") == ["basil+pine nuts", "rice+beans"]
-  expect lists("Soup: hot, sour: tofu, vinegar") == ["tofu+vinegar"]
+  expect lists("Hot, sour soup: the sequel: tofu, vinegar") == ["tofu+vinegar"]
 }
 
 test "a colon among the ingredients doesn't make a title of those before it" {
-  expect lists("Pie: flour, butter, filling: apples, sugar") fails BadLine { number: 1, .. }
+  line = each("Pie: flour, butter, filling: apples, sugar", "Soup: hot, sour: tofu, vinegar")
+  expect lists(line) fails BadLine { number: 1, problem: :unclear_title }
 }
 
 test "blank lines, comments and stray commas are skipped" {
@@ -86,7 +87,10 @@ test "a bad line is refused by its number" {
 }
 
 test "any text is either refused or gives recipes of named ingredients" (text: Text) {
-  book = cookbook_of(text) catch BadLine { problem: :no_ingredients, .. } { return }
+  book = cookbook_of(text) catch BadLine { problem: :no_ingredients | :unclear_title, .. } {
+    return
+  }
+
   for recipe in book.recipes {
     expect recipe.ingredients.size > 0
     expect recipe.ingredients.all(each => not book.names[each].is_blank())

@@ -51,6 +51,10 @@ test "files from any system are read alike" {
   expect lists("\r\u{feff}").is_empty()
 }
 
+test "a word processor's line break ends a recipe" {
+  expect lists("basil, garlic\u{2028}bread, butter") == ["basil+garlic", "bread+butter"]
+}
+
 test "an ingredient repeated within a recipe counts once, however it's typed" {
   expect lists("Olive Oil, egg, olive \t oil, OLIVE\u{a0}OIL, egg") == ["olive oil+egg"]
   expect lists("jalapen\u{303}o, Jalape\u{f1}o") == ["jalape\u{f1}o"]

@@ -2,6 +2,18 @@ import random { Rng }
 
 const spaces: List<Text> = [" ", "   ", "\t", "\u{a0}", "\u{2009}", "\u{3000}"]
 
+// Unicode's mandatory breaks (UAX #14).
+const line_ends: List<Text> = [
+  "\n",
+  "\r\n",
+  "\r",
+  "\u{b}",
+  "\u{c}",
+  "\u{85}",
+  "\u{2028}",
+  "\u{2029}",
+]
+
 const invisibles: List<Text> = [
   "\u{0}",
   "\u{1a}",
@@ -166,7 +178,9 @@ test "an ingredient has one number of its own, however it's typed" (
       _ = first_seen.push_unique(shelf)
     }
 
-    text.add("{padding(edit rng)}\n{padding(edit rng)}\n{padding(edit rng)}# salt, pepper\n")
+    for rest in ["", "", "# salt, pepper"] {
+      text.add(padding(edit rng) + rest + one_of(line_ends, edit rng))
+    }
   }
 
   book = cookbook_of(text)

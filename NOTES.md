@@ -22,7 +22,8 @@
 - An ingredient with no qualifying pairing isn't drawn. The heading says how many are paired.
 - With no qualifying pairing at all, the poster says so, a hint goes to standard error, and the exit code is 0.
 - Names are drawn in lower case. A title ends at the line's last colon, so a name can't hold a colon or a comma.
-- Control characters count as invisible, apart from tabs and other spaces. A name is drawn as it was first typed, but without control characters or direction marks.
+- Any of Unicode's line breaks ends a recipe, but the line number in an error only counts LF and CR.
+- Control characters count as invisible, apart from tabs and line breaks. A name is drawn as it was first typed, but without control characters or direction marks.
 - A line with a title and no ingredients is an error. So is one with a comma between two colons, as in "Pie: flour, filling: apples". Two identical lines are two recipes.
 - Shading and curve width are at their fullest for the top 2% of pairings. A count of 1,000 or more doesn't fit in a cell, and is only in its tooltip.
 - The same input and options always give the same poster. Reordering the recipes may change the layout and the choice among equally good clusters, but never the pairings.

@@ -40,19 +40,27 @@ pub fn Cookbook.read(edit self, contents: [u8]) {
   unix_text = unmarked.replace("\r\n", "\n").replace("\r", "\n")
   for bytes in unix_text.split('\n') {
     number += 1
-    line = bytes.utf8() else fail BadLine { number, problem: :not_utf8 }
-    trimmed = unicode.trim_where(line, c => c.is_space() or is_invisible(c))
-    if trimmed.is_empty() or trimmed.starts_with("#") { continue }
-
-    if has_unclear_title(line) { fail BadLine { number, problem: :unclear_title } }
-
-    names = listed_names(line)
-    if names.is_empty() { fail BadLine { number, problem: :no_ingredients } }
-
-    var ingredients = Set<Ingredient>()
-    for name in names { _ = ingredients.add(@find_or_add(name)) }
-    @recipes.push(Recipe { ingredients })
+    text = bytes.utf8() else fail BadLine { number, problem: :not_utf8 }
+    for line in unicode.split_where(text, is_other_line_break) { @read_line(line, number) }
   }
+}
+
+// Word processors end lines with these. Text editors don't count them, so line numbers don't.
+fn is_other_line_break(c: Char) -> Bool {
+  c is '\u{b}' | '\u{c}' | '\u{85}' | '\u{2028}' | '\u{2029}'
+}
+
+fn Cookbook.read_line(edit self, line: Str, number: Int) {
+  trimmed = unicode.trim_where(line, c => c.is_space() or is_invisible(c))
+  if trimmed.is_empty() or trimmed.starts_with("#") { return }
+  if has_unclear_title(line) { fail BadLine { number, problem: :unclear_title } }
+
+  names = listed_names(line)
+  if names.is_empty() { fail BadLine { number, problem: :no_ingredients } }
+
+  var ingredients = Set<Ingredient>()
+  for name in names { _ = ingredients.add(@find_or_add(name)) }
+  @recipes.push(Recipe { ingredients })
 }
 
 // What's between two colons may be a part of the title, but with a comma it may be ingredients.

@@ -99,6 +99,7 @@ test "files share their ingredients" {
 
 test "a bad line is refused by its number" {
   expect lists("egg\r\n\r\nToast:") fails BadLine { number: 3, problem: :no_ingredients }
+  expect lists("egg\n\u{c}Toast:") fails BadLine { number: 2, problem: :no_ingredients }
   expect lists(['a', '\n', 0xff]) fails BadLine { number: 2, problem: :not_utf8 }
 }
 

@@ -72,6 +72,11 @@ test "an ingredient repeated within a recipe counts once, however it's typed" {
   expect lists("jalapen\u{303}o, Jalape\u{f1}o") == ["jalape\u{f1}o"]
 }
 
+test "a Turkish name counts once, with or without its capital" {
+  expect lists("İrmik, irmik") == ["irmik"]
+  expect lists("ıspanak, Ispanak, ISPANAK") == ["ıspanak"]
+}
+
 test "invisible characters don't make an ingredient, or tell two apart" {
   expect lists("\u{200d}").is_empty()
   expect lists("garlic, \u{200b}, gar\u{ad}lic\u{200b}") == ["garlic"]

@@ -77,6 +77,18 @@ test "a Turkish name counts once, with or without its capital" {
   expect lists("ıspanak, Ispanak, ISPANAK") == ["ıspanak"]
 }
 
+test "case doesn't matter for any letter" {
+  for code in 0..=0x10ffff {
+    letter = Char.of(u32(code)) else continue
+    (upper, lower) = (unicode.upper_char(letter), unicode.lower_char(letter))
+    if upper == lower { continue }
+
+    name = "a{letter}"
+    line = "{name}, a{upper}, a{lower}, {unicode.upper(name)}, {unicode.lower(name)}"
+    expect cookbook_of(line).names[1..] == []
+  }
+}
+
 test "invisible characters don't make an ingredient, or tell two apart" {
   expect lists("\u{200d}").is_empty()
   expect lists("garlic, \u{200b}, gar\u{ad}lic\u{200b}") == ["garlic"]

@@ -21,7 +21,8 @@
 - A threshold that's met exactly is met. The percentage in a grid's corner is rounded down.
 - An ingredient with no qualifying pairing isn't drawn. The heading says how many are paired.
 - With no qualifying pairing at all, the poster says so, a hint goes to standard error, and the exit code is 0.
-- Names are drawn in lower case. A title ends at the line's last colon, so a name can't hold a colon or a comma.
+- Names are drawn in lower case. Turkish ı and İ count as i, since a capital I could stand for either ı or i.
+- A title ends at the line's last colon, so a name can't hold a colon or a comma.
 - Any of Unicode's line breaks ends a recipe, but the line number in an error only counts LF and CR.
 - Control characters count as invisible, apart from tabs and line breaks. A name is drawn as it was first typed, but without control characters or direction marks.
 - A line with a title and no ingredients is an error. So is one with a comma between two colons, as in "Pie: flour, filling: apples". Two identical lines are two recipes.

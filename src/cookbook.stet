@@ -85,7 +85,7 @@ fn single_spaced(name: Str) -> Text {
 }
 
 fn Cookbook.find_or_add(edit self, name: Str) -> Ingredient {
-  key = unicode.name_key(without_invisible(name))
+  key = key_of(name)
   if @by_key.get(key) is some(known) { return known }
 
   added = @names.size
@@ -100,14 +100,21 @@ fn is_invisible(c: Char) -> Bool {
   unicode.is_default_ignorable(c) or unicode.category(c) == :control
 }
 
-fn without_invisible(name: Str) -> Text {
-  if name.bytes.all(byte => byte is ' '..='~') { return name }
-  unicode.split_where(name, is_invisible).join("")
+// Two names are the same ingredient if they have the same key.
+fn key_of(name: Str) -> Text {
+  if name.bytes.all(byte => byte is ' '..='~') { return unicode.name_key(name) }
+
+  // I is the capital of ı in Turkish and of i elsewhere, so all three have to be one letter.
+  visible = unicode.split_where(name, is_invisible).join("")
+  unicode.name_key(lower_case(visible).replace("ı", "i"))
 }
+
+// unicode.lower turns İ into an i with a second dot.
+fn lower_case(name: Str) -> Text { unicode.lower(name).replace("i\u{307}", "i") }
 
 // Joiners stay, since they shape Persian words and emoji. A control character would be drawn as a
 // box, and a direction mark could turn the name around.
 fn as_drawn(name: Str) -> Text {
   printable = unicode.split_where(name, c => is_invisible(c) and c.is_unsafe_to_print()).join("")
-  unicode.nfc(unicode.lower(printable))
+  unicode.nfc(lower_case(printable))
 }

@@ -1,0 +1,40 @@
+#!/usr/bin/env python3
+"""Checks that the built program's time grows in step with its recipes, while the poster stays
+small. It compares two runs' processor time, so it doesn't depend on the machine's speed or load."""
+import os
+import subprocess
+
+SMALL = 8_000
+FACTOR = 16
+ALLOWED = 5 * FACTOR  # Work that grows with the square would take 256 times as long.
+SHORTEST = 0.03  # Fewer seconds than this can't be measured well.
+
+PESTO = "basil, garlic, pine nuts\n" * 3
+
+SHAPES = {
+    "names that are used once": lambda count: [f"{n} g flour, {n} g sugar" for n in range(count)],
+}
+
+
+def seconds_for(recipes):
+    text = "\n".join(recipes) + "\n" + PESTO
+    before = os.times()
+    run = subprocess.run([os.environ["PROGRAM"]], input=text.encode(), capture_output=True, check=True)
+    after = os.times()
+    assert "3 pairings in 1 grid · 0 curves" in run.stdout.decode()
+    return after.children_user - before.children_user
+
+
+def main():
+    too_slow = []
+    for shape, make in SHAPES.items():
+        small, large = (seconds_for(make(count)) for count in (SMALL, FACTOR * SMALL))
+        report = f"{shape}: {small:.2f} s, and {large:.2f} s for {FACTOR} times as many"
+        print(report)
+        if large > ALLOWED * max(small, SHORTEST):
+            too_slow.append(report)
+    assert not too_slow, too_slow
+
+
+if __name__ == "__main__":
+    main()

@@ -13,6 +13,11 @@ PESTO = "basil, garlic, pine nuts\n" * 3
 
 SHAPES = {
     "names that are used once": lambda count: [f"{n} g flour, {n} g sugar" for n in range(count)],
+    "names that are used often, but alone": lambda count: [f"item {n}" for n in range(count)] * 3,
+    "names that only meet salt": lambda count: [f"salt, item {n}" for n in range(count)] * 3,
+    "one long recipe": lambda count: [", ".join(f"item {n}" for n in range(count))],
+    "one long name": lambda count: ["crème fraîche " * count],
+    "the same recipe many times": lambda count: ["basil, garlic, pine nuts"] * count,
 }
 
 

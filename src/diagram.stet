@@ -63,6 +63,7 @@ pub fn Diagram.new(pairings: [Pairing], cluster_of: [Int], density: Percent) -> 
 
   var diagram = Diagram { grids: [], curves: pairings }
   last_cluster = cluster_of.max() else return diagram
+  members_of = members(cluster_of, last_cluster + 1)
   for cluster in 0..last_cluster + 1 {
     invariant diagram.has_cells_in_place()
     invariant diagram.repeats_no_row()
@@ -70,7 +71,7 @@ pub fn Diagram.new(pairings: [Pairing], cluster_of: [Int], density: Percent) -> 
       every ingredient in grid.rows { cluster_of.get(ingredient) is some(home) and home < cluster }
     }
 
-    var rows = members(cluster_of, cluster)
+    var rows = members_of[cluster]
     if rows.size < min_grid_size { continue }
 
     cells = diagram.curves.filter(pairing => is_inside(pairing, cluster_of, cluster))
@@ -88,16 +89,26 @@ pub fn Diagram.new(pairings: [Pairing], cluster_of: [Int], density: Percent) -> 
   diagram
 }
 
-fn members(cluster_of: [Int], cluster: Int) -> List<Ingredient> {
-  claim every each: Ingredient { result.has(each) == (cluster_of.get(each) == cluster) }
-  claim result.all_distinct(ingredient => ingredient)
+// For each cluster, its ingredients.
+fn members(cluster_of: [Int], cluster_count: Int) -> List<List<Ingredient>> {
+  claim result.size == cluster_count
+  claim every cluster, listed in result { are_members(listed, cluster_of, cluster) }
 
-  var found = List<Ingredient>()
+  var members_of = List.filled(cluster_count, List<Ingredient>())
   for ingredient, its_cluster in cluster_of {
-    if its_cluster == cluster { found.push(ingredient) }
+    invariant every cluster, listed in members_of {
+      are_members(listed, cluster_of[..ingredient], cluster)
+    }
+
+    members_of[its_cluster].push(ingredient)
   }
 
-  found
+  members_of
+}
+
+spec fn are_members(listed: [Ingredient], cluster_of: [Int], cluster: Int) -> Bool {
+  listed.all_distinct(ingredient => ingredient)
+    and every each: Ingredient { listed.has(each) == (cluster_of.get(each) == cluster) }
 }
 
 fn is_inside(pairing: Pairing, cluster_of: [Int], cluster: Int) -> Bool {

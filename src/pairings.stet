@@ -68,6 +68,13 @@ pub fn find(recipes: [Recipe], ingredient_count: Size, threshold: Threshold) -> 
   used_in = index(recipes, ingredient_count)
   var found = List<Pairing>()
   for first in 0..ingredient_count {
+    invariant every pairing in found { pairing.first < first }
+    invariant every a: Ingredient, b: Ingredient {
+      if a < first and a < b < ingredient_count and qualifies(recipes, a, b, threshold) {
+        times_listed(found, a, b) == 1
+      }
+    }
+
     prove every second in 0..ingredient_count { index_counts_right(recipes, first, second) } by {
       index_is_enough(recipes, first, second)
     }
@@ -75,27 +82,32 @@ pub fn find(recipes: [Recipe], ingredient_count: Size, threshold: Threshold) -> 
     if used_in[first].size < threshold.together { continue }
 
     // Counting one ingredient's partners at a time avoids holding a count for every pair.
-    shared_with = tally(recipes, used_in[first], ingredient_count)
-    for second in first + 1..ingredient_count {
+    shared_with = tally(recipes, used_in[first], first)
+    prove every second in first + 1..ingredient_count {
+      (shared_with.get(second) else 0) == using_both(recipes, first, second)
+    }
+
+    for second, both in shared_with {
       invariant are_right(found, recipes, threshold)
       invariant every pairing in found {
-        pairing.first < first or (pairing.first == first and pairing.second < second)
+        pairing.first < first or (pairing.first == first and not _rest.has(pairing.second))
       }
 
       invariant every a: Ingredient, b: Ingredient {
-        if (a < first or (a == first and b < second))
+        if (a < first or (a == first and not _rest.has(b)))
             and a < b < ingredient_count
             and qualifies(recipes, a, b, threshold) {
           times_listed(found, a, b) == 1
         }
       }
 
-      both = shared_with[second]
       either = used_in[first].size + used_in[second].size - both
       if threshold.is_met(both, either) { found.push(Pairing { first, second, recipes: both }) }
     }
   }
 
+  prove are_complete(found, recipes, threshold)
+  found.sort_by(pairing => (pairing.first, pairing.second))
   found
 }
 
@@ -137,25 +149,35 @@ fn index(recipes: [Recipe], ingredient_count: Size) -> List<List<Int>> {
   used_in
 }
 
-// For each ingredient, how many of the recipes at these positions use it.
-fn tally(recipes: [Recipe], positions: [Int], ingredient_count: Size) -> List<Int> {
-  claim result.size == ingredient_count
-  claim every each in 0..ingredient_count { result[each] == uses_among(recipes, positions, each) }
+// For each ingredient after `first`, how many of the recipes at these positions use it. Those that
+// none of them use are left out.
+fn tally(recipes: [Recipe], positions: [Int], first: Ingredient) -> Map<Ingredient, Int> {
+  claim every each, count in result { each > first and count > 0 }
+  claim every each: Ingredient {
+    if each > first {
+      (result.get(each) else 0) == uses_among(recipes, positions, each)
+    }
+  }
 
-  var counts = List.filled(ingredient_count, 0)
+  var counts = Map<Ingredient, Int>()
   for at, position in positions {
-    invariant every each in 0..ingredient_count {
-      counts[each] == uses_among(recipes, positions[..at], each)
+    invariant every each: Ingredient {
+      if each > first {
+        (counts.get(each) else 0) == uses_among(recipes, positions[..at], each)
+      }
     }
 
     spec before = counts
     listed = recipes[position].ingredients
     for ingredient in listed {
-      invariant every each in 0..ingredient_count {
-        counts[each] == before[each] + Int(listed.has(each) and not _rest.has(each))
+      invariant every each: Ingredient {
+        if each > first {
+          (counts.get(each) else 0)
+            == (before.get(each) else 0) + Int(listed.has(each) and not _rest.has(each))
+        }
       }
 
-      counts[ingredient] += 1
+      if ingredient > first { counts.increment(ingredient) }
     }
   }
 

@@ -52,6 +52,18 @@ test "a colon among the ingredients doesn't make a title of those before it" {
   expect lists(line) fails BadLine { number: 1, problem: :unclear_title }
 }
 
+test "a comma or a colon inside brackets is a part of the name" {
+  expect lists("Salad: tomatoes (ripe, diced), basil") == ["tomatoes (ripe, diced)+basil"]
+  expect lists("Rice: water (1:2), salt") == ["water (1:2)+salt"]
+  expect lists("Sour: whiskey, syrup (1:1)") == ["whiskey+syrup (1:1)"]
+  expect lists("Soup: the sequel (hot, sour): tofu") == ["tofu"]
+}
+
+test "a closing bracket with none open is an ordinary character" {
+  expect lists("1) Pesto: basil, garlic") == ["basil+garlic"]
+  expect lists("a) egg, b) milk (warm, whole)), oats") == ["a) egg+b) milk (warm, whole))+oats"]
+}
+
 test "blank lines, comments and stray commas are skipped" {
   expect lists("# mine\n\n  \n,egg,, milk,\n") == ["egg+milk"]
   expect lists("").is_empty()

@@ -50,6 +50,43 @@ test "a poster with no pairings says so" with scenarios {
   })
 }
 
+// Returns the poster that's saved for recipes in which no pair qualifies.
+fn unpaired_poster(together: Int, recipes: Str) -> Text {
+  expect run_command("-n {together} -o poster.svg", input: recipes) == CommandResult {
+    stderr: "pairing-blocks: no pair qualifies, so try a lower --together or --overlap\n",
+  }
+
+  read_file("poster.svg") else panic("the poster wasn't saved")
+}
+
+// Returns the message for recipes with a bad line.
+fn complaint(recipes: Str) -> Text {
+  result = run_command("-n 1 -o poster.svg", input: recipes)
+  expect result.exit_code == 1 and result.stdout == "" and read_file("poster.svg") is none
+  result.stderr
+}
+
+test "brackets keep an ingredient whole on the poster" with scenarios {
+  with_tool(() => {
+    salad = "Salad: tomatoes (ripe (red, not green), diced; cold)\n"
+    expect unpaired_poster(1, salad).contains("0 of 1 ingredient paired")
+
+    sour = "# sours (the best\n1) Sour: whiskey, lemon, syrup (1:1)\n"
+    expect run_command("-n 1 -o poster.svg", input: sour) == CommandResult {}
+    poster = read_file("poster.svg") else panic("the poster wasn't saved")
+    expect poster.contains("3 of 3 ingredients paired · 3 pairings in 1 grid")
+    for name in ["whiskey", "lemon", "syrup (1:1)"] { expect poster.contains(">{name}</text>") }
+  })
+}
+
+test "a bracket that's left open is a bad line" with scenarios {
+  with_tool(() => {
+    message = complaint("Pesto: basil, garlic\nSalad: tomatoes (ripe,\ndiced), basil\n")
+    expect message.starts_with("pairing-blocks: standard input, line 2: ")
+    expect message.contains("bracket")
+  })
+}
+
 test "a saved poster is the same as a printed one" with scenarios {
   with_tool(() => {
     expect run_command("pesto -n 1 -o poster.svg") == CommandResult {}

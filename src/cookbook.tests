@@ -218,3 +218,48 @@ test "an ingredient has one number of its own, however it's typed" (
   expect book.recipes.map(recipe => Set.of(recipe.ingredients.map(each => first_seen[each])))
     == recipes.map(listed => Set.of(listed))
 }
+
+// A pair of brackets with anything inside, including more of them.
+fn bracketed(edit rng: Rng) -> Text {
+  var text = "("
+  for _ in 0..rng.below(5) {
+    text.add(if rng.chance(0.2) { bracketed(edit rng) } else { one_of(fillers, edit rng) })
+  }
+
+  text + ")"
+}
+
+const fillers: List<Text> = ["a", "a b", "豆", ",", ", ", ":", ".", "#"]
+
+// The words, perhaps with brackets or a stray closing one on either side.
+fn annotated(words: Str, edit rng: Rng) -> Text {
+  before = one_of(["", "1) ", bracketed(edit rng)], edit rng)
+  after = one_of(["", ")", " " + bracketed(edit rng)], edit rng)
+  before + words + after
+}
+
+fn annotated_title(edit rng: Rng) -> Text {
+  parts: List<Text> = [annotated("Hot, sour soup", edit rng), annotated("the sequel", edit rng)]
+  parts[..rng.below(3)].map(part => "{part}: ").join("")
+}
+
+test "each listed ingredient is counted whole and once, whatever is in brackets" (
+  listed: Listed,
+  seed: u32,
+) {
+  var rng = random.new(seed)
+  names = listed.map(shelf => annotated(pantry[shelf], edit rng))
+  line = annotated_title(edit rng) + (names + names).join(", ")
+  expect lists(line) == [Set.of(names).keys().join("+")]
+}
+
+test "a recipe is refused if a bracket stays open, wherever that is" (listed: Listed, seed: u32) {
+  var rng = random.new(seed)
+  names = listed.map(shelf => "{pantry[shelf]} {bracketed(edit rng)}")
+  var line = "Pie {bracketed(edit rng)}: {names.join(", ")}".char_list().map(c => "{c}")
+  line.insert(rng.below(line.size + 1), "(")
+  expect lists("egg\n{line.join("")}{one_of(line_ends, edit rng)}milk)") fails BadLine {
+    number: 2,
+    ..,
+  }
+}

@@ -5,9 +5,9 @@
 - **Is it one filled cell for each pairing, or two?** A grid has the same ingredients down and across, so a pairing fills its cell on both sides of the diagonal. A row or a column can then be read by itself.
 - **Does every dense group have to become a grid?** The spec says "only if". Dense groups can overlap, and an ingredient is drawn once, so the search picks among them and may miss one. Its pairings are then curves. It also passes over a group that's dense enough only as a whole, such as a ring of four (66%) at the default 60%.
 - **Are "tomato" and "tomatoes" one ingredient?** Not here. Plurals, synonyms and amounts aren't understood. Punctuation counts too, so "garlic." isn't "garlic", and "za’atar" with a phone's curly apostrophe isn't "za'atar". The alternative is to ignore those two differences.
-- **How freely may a recipe be written?** Only a line break, `,`, `:` and a leading `#` mean anything. So these are misread without a warning, and could be understood or refused instead:
-  - "tomatoes (ripe, diced)" is two ingredients, and a list with `;`, `，` or `、` is one.
-  - In "basil, garlic, optional: lemon" and "Rice: water (1:2), salt", all that's before the last colon is the title.
+- **How freely may a recipe be written?** Only a line break, `,`, `:`, round brackets and a leading `#` mean anything. So these are misread without a warning, and could be understood or refused instead:
+  - A list with `;`, `，` or `、` is one.
+  - In "basil, garlic, optional: lemon", all that's before the last colon is the title.
   - "#1 chili: beef, beans" is a comment, and a recipe that's wrapped onto a second line is two.
 - **Should a hopelessly crowded poster be refused?** It isn't, since the spec has no limit. With `--overlap 0`, a large collection can give tens of thousands of curves, and the command then works in silence for many minutes. The alternative is to stop or warn above some number of curves.
 - **May `--out` replace a file that isn't a poster?** Not here. A pipe doesn't say where its text came from, so any such file could be the recipes (rule 6). The alternative is a `--force` option.
@@ -19,6 +19,7 @@
 4. A curve meets the row or the column of its own ingredient, at both ends.
 5. Nothing is hidden: no grid or name covers another, and no curve runs through one.
 6. Saving a poster never replaces a file of recipes that I gave the command.
+7. Every ingredient that I list after a title is counted whole and once, or else the line is refused.
 
 ## Other rules
 - A grid has at least three ingredients. A cluster of two is drawn as a curve.
@@ -27,9 +28,10 @@
 - An ingredient with no qualifying pairing isn't drawn. The heading says how many are paired.
 - With no qualifying pairing at all, the poster says so, a hint goes to standard error, and the exit code is 0.
 - Names are drawn in lower case. Turkish ı and İ count as i, since a capital I could stand for either ı or i.
-- A title ends at the line's last colon, so a name can't hold a colon or a comma.
+- A title ends at the line's last colon outside brackets, so a name can only hold a colon or a comma inside them.
+- A closing bracket with none open is an ordinary character, as in "1) Pesto: basil, garlic". A title's brackets have to be closed too, but a comment's aren't checked.
 - Any of Unicode's line breaks ends a recipe, but the line number in an error only counts LF and CR.
 - Control characters count as invisible, apart from tabs and line breaks. A name is drawn as it was first typed, but without control characters or direction marks.
-- A line with a title and no ingredients is an error. So is one with a comma between two colons, as in "Pie: flour, filling: apples". Two identical lines are two recipes, and a file that's named twice counts twice.
+- A line with a title and no ingredients is an error. So is one with a comma between two colons, all outside brackets, as in "Pie: flour, filling: apples". Two identical lines are two recipes, and a file that's named twice counts twice.
 - Shading and curve width are at their fullest for the top 2% of pairings. A count of 1,000 or more doesn't fit in a cell, and is only in its tooltip.
 - The same input and options always give the same poster. Reordering the recipes may change the layout and the choice among equally good clusters, but never the pairings.

@@ -25,6 +25,7 @@ pub table Problem | message: Str {
   not_utf8        | "the line isn't UTF-8"
   no_ingredients  | "the recipe has no ingredients (write it on one line, as in Pesto: basil, garlic)"
   unclear_title   | "it isn't clear which colon ends the title (keep only that one)"
+  open_bracket    | "a bracket is still open at the end of the recipe (close it on the same line)"
 }
 
 pub data BadLine { number: Int, problem: Problem }
@@ -53,9 +54,8 @@ fn is_other_line_break(c: Char) -> Bool {
 fn Cookbook.read_line(edit self, line: Str, number: Int) {
   trimmed = unicode.trim_where(line, c => c.is_space() or is_invisible(c))
   if trimmed.is_empty() or trimmed.starts_with("#") { return }
-  if has_unclear_title(line) { fail BadLine { number, problem: :unclear_title } }
 
-  names = listed_names(line)
+  names = listed_names(line) catch problem { fail BadLine { number, problem } }
   if names.is_empty() { fail BadLine { number, problem: :no_ingredients } }
 
   var ingredients = Set<Ingredient>()
@@ -63,18 +63,37 @@ fn Cookbook.read_line(edit self, line: Str, number: Int) {
   @recipes.push(Recipe { ingredients })
 }
 
-// What's between two colons may be a part of the title, but with a comma it may be ingredients.
-fn has_unclear_title(line: Str) -> Bool {
-  (before_last, _) = line.cut_last(':')
-  (_, some(between)) = before_last.cut(':') else return false
-  between.has(',')
-}
-
 // The title ends at the last colon, since titles have colons more often than ingredients do.
 fn listed_names(line: Str) -> List<Text> {
-  (_, after_title) = line.cut_last(':')
-  list = after_title else line
-  list.split(',').map(name => single_spaced(name)).filter(name => not name.is_empty())
+  sections = split_outside_brackets(line, ':')
+  last = sections.size - 1
+
+  // What's between two colons may be a part of the title, but with a comma it may be ingredients.
+  for at in 1..last {
+    if split_outside_brackets(sections[at], ',').size > 1 { fail Problem.unclear_title }
+  }
+
+  items = split_outside_brackets(sections[last], ',')
+  items.map(item => single_spaced(item)).filter(name => not name.is_empty())
+}
+
+// There's always at least one part. A closing bracket with none open is an ordinary character.
+fn split_outside_brackets(text: Str, separator: Char) -> List<Str> {
+  var parts = List<Str>(), start = 0, depth = 0
+  for (at, c) in unicode.char_indices(text) {
+    if c == '(' {
+      depth += 1
+    } else if c == ')' and depth > 0 {
+      depth -= 1
+    } else if c == separator and depth == 0 {
+      parts.push(text[start..at])
+      start = at + c.utf8_size()
+    }
+  }
+
+  if depth > 0 { fail Problem.open_bracket }
+  parts.push(text[start..])
+  parts
 }
 
 // A word that can't be seen is only a part of the space around it.

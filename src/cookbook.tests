@@ -133,7 +133,8 @@ test "a bad line is refused by its number" {
 }
 
 test "any text is either refused or gives recipes of named ingredients" (text: Text) {
-  book = cookbook_of(text) catch BadLine { problem: :no_ingredients | :unclear_title, .. } {
+  book = cookbook_of(text) catch bad {
+    expect bad.problem is :no_ingredients | :unclear_title | :open_bracket
     return
   }
 
@@ -258,8 +259,6 @@ test "a recipe is refused if a bracket stays open, wherever that is" (listed: Li
   names = listed.map(shelf => "{pantry[shelf]} {bracketed(edit rng)}")
   var line = "Pie {bracketed(edit rng)}: {names.join(", ")}".char_list().map(c => "{c}")
   line.insert(rng.below(line.size + 1), "(")
-  expect lists("egg\n{line.join("")}{one_of(line_ends, edit rng)}milk)") fails BadLine {
-    number: 2,
-    ..,
-  }
+  text = "egg\n{line.join("")}{one_of(line_ends, edit rng)}milk)"
+  expect lists(text) fails BadLine { number: 2, problem: :open_bracket }
 }

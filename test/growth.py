@@ -17,6 +17,8 @@ SHAPES = {
     "names that only meet salt": lambda count: [f"salt, item {n}" for n in range(count)] * 3,
     "one long recipe": lambda count: [", ".join(f"item {n}" for n in range(count))],
     "one long name": lambda count: ["crème fraîche " * count],
+    "deep brackets": lambda count: ["(ripe, 1:2 " * count + ")" * count],
+    "a title with many colons": lambda count: ["soup (hot, sour): " * count + "tofu"],
     "the same recipe many times": lambda count: ["basil, garlic, pine nuts"] * count,
 }
 

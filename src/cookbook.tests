@@ -64,6 +64,17 @@ test "a closing bracket with none open is an ordinary character" {
   expect lists("a) egg, b) milk (warm, whole)), oats") == ["a) egg+b) milk (warm, whole))+oats"]
 }
 
+test "semicolons and other scripts' marks count as commas, colons and brackets" {
+  expect lists("Pesto: basil; garlic; pine nuts") == ["basil+garlic+pine nuts"]
+  expect lists("麻婆豆腐：豆腐，花椒、葱") == ["豆腐+花椒+葱"]
+  expect lists("حمص، ثوم；salt") == ["حمص+ثوم+salt"]
+}
+
+test "a name is drawn with the marks that it was first typed with" {
+  expect lists("番茄（熟，1：2), 番茄(熟,1:2）") == ["番茄（熟，1：2)"]
+  expect lists("egg (raw; cold), egg (raw, cold)") == ["egg (raw; cold)"]
+}
+
 test "blank lines, comments and stray commas are skipped" {
   expect lists("# mine\n\n  \n,egg,, milk,\n") == ["egg+milk"]
   expect lists("").is_empty()

@@ -87,6 +87,15 @@ test "a bracket that's left open is a bad line" with scenarios {
   })
 }
 
+test "the marks may be mixed, and a bad line is as bad in any of them" with scenarios {
+  with_tool(() => {
+    expect complaint("Pie: flour; butter; filling: apples\n").contains("colon")
+
+    grains = "Rice: water (1:2), salt\nOats: milk （1：2), salt\nBarley: stock (1:2), salt\n"
+    expect unpaired_poster(2, grains).contains("0 of 4 ingredients paired")
+  })
+}
+
 test "a saved poster is the same as a printed one" with scenarios {
   with_tool(() => {
     expect run_command("pesto -n 1 -o poster.svg") == CommandResult {}

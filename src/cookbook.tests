@@ -273,3 +273,48 @@ test "a recipe is refused if a bracket stays open, wherever that is" (listed: Li
   text = "egg\n{line.join("")}{one_of(line_ends, edit rng)}milk)"
   expect lists(text) fails BadLine { number: 2, problem: :open_bracket }
 }
+
+// Each list has the ways to type one mark.
+const marks: List<List<Text>> = [
+  [",", ";", "，", "、", "；", "،"],
+  [":", "："],
+  ["(", "（"],
+  [")", "）"],
+]
+
+fn with_any_marks(text: Str, edit rng: Rng) -> Text {
+  var typed = ""
+  for c in text.chars {
+    ways = marks.first_where(each => each[0] == "{c}")
+    typed.add(if ways is some(choices) { one_of(choices, edit rng) } else { "{c}" })
+  }
+
+  typed
+}
+
+test "any line means the same, whichever marks it's typed with" (seed: u32) {
+  var rng = random.new(seed)
+  pieces = marks.map(ways => copy ways[0]) + fillers
+  for _ in 0..100 {
+    line = List.filled_by(rng.below(10), _ => one_of(pieces, edit rng)).join("")
+    retyped = with_any_marks(line, edit rng)
+    var book = cookbook_of(line) catch bad {
+      expect lists(retyped) fails BadLine { number: 1, problem: bad.problem }
+      continue
+    }
+
+    once = book.recipes
+    book.read(retyped)
+    expect book.recipes == once + once
+  }
+}
+
+test "no other punctuation or symbol divides a name" {
+  for code in 0..=0x10ffff {
+    c = Char.of(u32(code)) else continue
+    if not unicode.is_punctuation_or_symbol(c) or marks.any(ways => ways.has("{c}")) { continue }
+
+    name = unicode.nfc(unicode.lower("a{c}b"))
+    expect lists("a{c}b") == [name]
+  }
+}

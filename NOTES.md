@@ -5,8 +5,7 @@
 - **Is it one filled cell for each pairing, or two?** A grid has the same ingredients down and across, so a pairing fills its cell on both sides of the diagonal. A row or a column can then be read by itself.
 - **Does every dense group have to become a grid?** The spec says "only if". Dense groups can overlap, and an ingredient is drawn once, so the search picks among them and may miss one. Its pairings are then curves. It also passes over a group that's dense enough only as a whole, such as a ring of four (66%) at the default 60%.
 - **Are "tomato" and "tomatoes" one ingredient?** Not here. Plurals, synonyms and amounts aren't understood. Punctuation counts too, so "garlic." isn't "garlic", and "za’atar" with a phone's curly apostrophe isn't "za'atar". The alternative is to ignore those two differences.
-- **How freely may a recipe be written?** Only a line break, `,`, `:`, round brackets and a leading `#` mean anything. So these are misread without a warning, and could be understood or refused instead:
-  - A list with `;`, `，` or `、` is one.
+- **How freely may a recipe be written?** Only a line break, commas, colons, round brackets and a leading `#` mean anything. So these are misread without a warning, and could be understood or refused instead:
   - In "basil, garlic, optional: lemon", all that's before the last colon is the title.
   - "#1 chili: beef, beans" is a comment, and a recipe that's wrapped onto a second line is two.
 - **Should a hopelessly crowded poster be refused?** It isn't, since the spec has no limit. With `--overlap 0`, a large collection can give tens of thousands of curves, and the command then works in silence for many minutes. The alternative is to stop or warn above some number of curves.
@@ -20,6 +19,7 @@
 5. Nothing is hidden: no grid or name covers another, and no curve runs through one.
 6. Saving a poster never replaces a file of recipes that I gave the command.
 7. Every ingredient that I list after a title is counted whole and once, or else the line is refused.
+8. My pairings are the same whichever of README.md's commas, colons and brackets I type.
 
 ## Other rules
 - A grid has at least three ingredients. A cluster of two is drawn as a curve.
@@ -30,6 +30,7 @@
 - Names are drawn in lower case. Turkish ı and İ count as i, since a capital I could stand for either ı or i.
 - A title ends at the line's last colon outside brackets, so a name can only hold a colon or a comma inside them.
 - A closing bracket with none open is an ordinary character, as in "1) Pesto: basil, garlic". A title's brackets have to be closed too, but a comment's aren't checked.
+- The kinds of comma, colon and bracket also count alike inside a name, so "egg (raw; cold)" is "egg （raw, cold）". It's drawn with the marks that it was first typed with.
 - Any of Unicode's line breaks ends a recipe, but the line number in an error only counts LF and CR.
 - Control characters count as invisible, apart from tabs and line breaks. A name is drawn as it was first typed, but without control characters or direction marks.
 - A line with a title and no ingredients is an error. So is one with a comma between two colons, all outside brackets, as in "Pie: flour, filling: apples". Two identical lines are two recipes, and a file that's named twice counts twice.

@@ -63,6 +63,15 @@ fn Cookbook.read_line(edit self, line: Str, number: Int) {
   @recipes.push(Recipe { ingredients })
 }
 
+// What a character counts as, both in dividing a line and in comparing names.
+table plain_form(c: Char) -> Char {
+  ';' or '，' or '、' or '；' or '،' => ','
+  '：'                               => ':'
+  '（'                               => '('
+  '）'                               => ')'
+  else                               => c
+}
+
 // The title ends at the last colon, since titles have colons more often than ingredients do.
 fn listed_names(line: Str) -> List<Text> {
   sections = split_outside_brackets(line, ':')
@@ -81,11 +90,12 @@ fn listed_names(line: Str) -> List<Text> {
 fn split_outside_brackets(text: Str, separator: Char) -> List<Str> {
   var parts = List<Str>(), start = 0, depth = 0
   for (at, c) in unicode.char_indices(text) {
-    if c == '(' {
+    mark = plain_form(c)
+    if mark == '(' {
       depth += 1
-    } else if c == ')' and depth > 0 {
+    } else if mark == ')' and depth > 0 {
       depth -= 1
-    } else if c == separator and depth == 0 {
+    } else if mark == separator and depth == 0 {
       parts.push(text[start..at])
       start = at + c.utf8_size()
     }
@@ -121,11 +131,15 @@ fn is_invisible(c: Char) -> Bool {
 
 // Two names are the same ingredient if they have the same key.
 fn key_of(name: Str) -> Text {
-  if name.bytes.all(byte => byte is ' '..='~') { return unicode.name_key(name) }
+  if name.chars.all(c => c is ' '..='~' and plain_form(c) == c) { return unicode.name_key(name) }
+
+  var plain = ""
+  for c in name.chars {
+    if not is_invisible(c) { plain.push_char(plain_form(c)) }
+  }
 
   // I is the capital of ı in Turkish and of i elsewhere, so all three have to be one letter.
-  visible = unicode.split_where(name, is_invisible).join("")
-  unicode.name_key(lower_case(visible).replace("ı", "i"))
+  unicode.name_key(lower_case(plain).replace("ı", "i"))
 }
 
 // unicode.lower turns İ into an i with a second dot.

@@ -95,6 +95,20 @@ test "an ingredient repeated within a recipe counts once, however it's typed" {
   expect lists("jalapen\u{303}o, Jalape\u{f1}o") == ["jalape\u{f1}o"]
 }
 
+test "full stops at the end of a name are dropped, and others stay" {
+  expect lists("garlic., garlic") == ["garlic"]
+  expect lists("豆腐 。. 。, ..., 豆腐") == ["豆腐"]
+  expect lists("st. agur., st agur, .5 lime, egg (2 oz.).")
+    == ["st. agur+st agur+.5 lime+egg (2 oz.)"]
+  expect lists("🌶\u{fe0f}., egg \u{200b}.\u{200b}") == ["🌶\u{fe0f}+egg"]
+  expect lists(each("Toast: .", "...")) fails BadLine { number: 1, problem: :no_ingredients }
+}
+
+test "apostrophes are alike, and a name is drawn with its first" {
+  expect lists("za’atar, za'atar, za‘atar") == ["za’atar"]
+  expect lists("za'atar, za’atar, zaatar") == ["za'atar+zaatar"]
+}
+
 test "a Turkish name counts once, with or without its capital" {
   expect lists("İrmik, irmik") == ["irmik"]
   expect lists("ıspanak, Ispanak, ISPANAK") == ["ıspanak"]

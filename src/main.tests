@@ -96,6 +96,15 @@ test "the marks may be mixed, and a bad line is as bad in any of them" with scen
   })
 }
 
+test "a full stop or an apostrophe doesn't make another ingredient" with scenarios {
+  with_tool(() => {
+    expect complaint("麻婆豆腐：，、；،;。\n").contains("ingredients")
+
+    repeats = "Dip: za’atar, Za'atar., za‘atar . ., ...\n豆腐，豆腐。\n"
+    expect unpaired_poster(1, repeats).contains("0 of 2 ingredients paired")
+  })
+}
+
 test "a saved poster is the same as a printed one" with scenarios {
   with_tool(() => {
     expect run_command("pesto -n 1 -o poster.svg") == CommandResult {}

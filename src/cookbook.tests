@@ -169,13 +169,14 @@ test "any text is either refused or gives recipes of named ingredients" (text: T
   }
 }
 
-// These are all different ingredients, though some differ only by a space or an accent.
+// These are all different ingredients, though some differ only by a space, an accent or a mark.
 const pantry: List<Text> = [
   "egg", "egg plant", "eggplant", "pate", "pâté", "crème fraîche",
   "weißwurst", "ανανάς", "nước mắm", "豆腐",
+  "za'atar", "zaatar", "st. agur", "st agur", "egg (raw, 1:2)",
 ]
 
-type Shelf = Int where 0 <= it < 10
+type Shelf = Int where 0 <= it < 15
 type Listed = List<Shelf> where it.size > 0
 
 // What cooks add to a list.
@@ -220,7 +221,9 @@ fn respelled(name: Str, edit rng: Rng) -> Text {
     if rng.chance(0.2) { typed.add(one_of(invisibles, edit rng)) }
   }
 
-  typed + padding(edit rng)
+  for _ in 0..rng.below(3) { typed.add(padding(edit rng) + one_of([".", "。"], edit rng)) }
+
+  with_any_marks(typed, edit rng) + padding(edit rng)
 }
 
 test "an ingredient has one number of its own, however it's typed" (
@@ -294,6 +297,7 @@ const marks: List<List<Text>> = [
   [":", "："],
   ["(", "（"],
   [")", "）"],
+  ["'", "’", "‘"],
 ]
 
 fn with_any_marks(text: Str, edit rng: Rng) -> Text {
@@ -323,12 +327,12 @@ test "any line means the same, whichever marks it's typed with" (seed: u32) {
   }
 }
 
-test "no other punctuation or symbol divides a name" {
+test "no other punctuation or symbol divides a name, or is dropped from its end" {
   for code in 0..=0x10ffff {
     c = Char.of(u32(code)) else continue
     if not unicode.is_punctuation_or_symbol(c) or marks.any(ways => ways.has("{c}")) { continue }
 
-    name = unicode.nfc(unicode.lower("a{c}b"))
-    expect lists("a{c}b") == [name]
+    name: Text = if c is '.' | '。' { "a{c}b" } else { "a{c}b{c}" }
+    expect lists(name) == [unicode.nfc(unicode.lower(name))]
   }
 }

@@ -4,7 +4,7 @@
 - **How often is "often"?** A count alone links salt to everything, which is the hairball that the spec wants to avoid. So a pair qualifies if it shares enough recipes (`--together`), and those are a large enough part of the recipes that use either one (`--overlap`). With `--overlap 0`, only the count matters.
 - **Is it one filled cell for each pairing, or two?** A grid has the same ingredients down and across, so a pairing fills its cell on both sides of the diagonal. A row or a column can then be read by itself.
 - **Does every dense group have to become a grid?** The spec says "only if". Dense groups can overlap, and an ingredient is drawn once, so the search picks among them and may miss one. Its pairings are then curves. It also passes over a group that's dense enough only as a whole, such as a ring of four (66%) at the default 60%.
-- **Are "tomato" and "tomatoes" one ingredient?** Not here. Plurals, synonyms and amounts aren't understood. Punctuation counts too, so "garlic." isn't "garlic", and "za’atar" with a phone's curly apostrophe isn't "za'atar". The alternative is to ignore those two differences.
+- **Are "tomato" and "tomatoes" one ingredient?** Not here. Plurals, synonyms and amounts aren't understood.
 - **How freely may a recipe be written?** Only a line break, commas, colons, round brackets and a leading `#` mean anything. So these are misread without a warning, and could be understood or refused instead:
   - In "basil, garlic, optional: lemon", all that's before the last colon is the title.
   - "#1 chili: beef, beans" is a comment, and a recipe that's wrapped onto a second line is two.
@@ -19,7 +19,7 @@
 5. Nothing is hidden: no grid or name covers another, and no curve runs through one.
 6. Saving a poster never replaces a file of recipes that I gave the command.
 7. Every ingredient that I list after a title is counted whole and once, or else the line is refused.
-8. My pairings are the same whichever of README.md's commas, colons and brackets I type.
+8. My pairings are the same whichever of README.md's commas, colons, brackets and apostrophes I type, with or without closing full stops.
 
 ## Other rules
 - A grid has at least three ingredients. A cluster of two is drawn as a curve.
@@ -30,7 +30,8 @@
 - Names are drawn in lower case. Turkish ı and İ count as i, since a capital I could stand for either ı or i.
 - A title ends at the line's last colon outside brackets, so a name can only hold a colon or a comma inside them.
 - A closing bracket with none open is an ordinary character, as in "1) Pesto: basil, garlic". A title's brackets have to be closed too, but a comment's aren't checked.
-- The kinds of comma, colon and bracket also count alike inside a name, so "egg (raw; cold)" is "egg （raw, cold）". It's drawn with the marks that it was first typed with.
+- The kinds of comma, colon and bracket also count alike inside a name, so "egg (raw; cold)" is "egg （raw, cold）". A name is drawn with the marks and the apostrophes that it was first typed with.
+- Closing full stops go with any spaces among or before them, and aren't drawn. Others stay, as in "st. agur" and "egg (2 oz.)". A name that's left empty is skipped like a stray comma, so a line of just "..." is an error, as one of just "," is.
 - Any of Unicode's line breaks ends a recipe, but the line number in an error only counts LF and CR.
 - Control characters count as invisible, apart from tabs and line breaks. A name is drawn as it was first typed, but without control characters or direction marks.
 - A line with a title and no ingredients is an error. So is one with a comma between two colons, all outside brackets, as in "Pie: flour, filling: apples". Two identical lines are two recipes, and a file that's named twice counts twice.

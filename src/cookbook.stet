@@ -52,7 +52,7 @@ fn is_other_line_break(c: Char) -> Bool {
 }
 
 fn Cookbook.read_line(edit self, line: Str, number: Int) {
-  trimmed = unicode.trim_where(line, c => c.is_space() or is_invisible(c))
+  trimmed = unicode.trim_where(line, is_padding)
   if trimmed.is_empty() or trimmed.starts_with("#") { return }
 
   names = listed_names(line) catch problem { fail BadLine { number, problem } }
@@ -69,6 +69,7 @@ table plain_form(c: Char) -> Char {
   '：'                               => ':'
   '（'                               => '('
   '）'                               => ')'
+  '’' or '‘'                         => '\''
   else                               => c
 }
 
@@ -83,7 +84,7 @@ fn listed_names(line: Str) -> List<Text> {
   }
 
   items = split_outside_brackets(sections[last], ',')
-  items.map(item => single_spaced(item)).filter(name => not name.is_empty())
+  items.map(item => single_spaced(without_closing_stops(item))).filter(name => not name.is_empty())
 }
 
 // There's always at least one part. A closing bracket with none open is an ordinary character.
@@ -104,6 +105,15 @@ fn split_outside_brackets(text: Str, separator: Char) -> List<Str> {
   if depth > 0 { fail Problem.open_bracket }
   parts.push(text[start..])
   parts
+}
+
+fn is_full_stop(c: Char) -> Bool { c is '.' | '。' }
+
+// Padding before the first closing stop stays, since it may be the invisible end of an emoji.
+fn without_closing_stops(name: Str) -> Str {
+  (body, ending) = unicode.split_suffix_where(name, c => is_full_stop(c) or is_padding(c))
+  (before_stops, _) = unicode.split_prefix_where(ending, c => not is_full_stop(c))
+  name[..body.size + before_stops.size]
 }
 
 // A word that can't be seen is only a part of the space around it.
@@ -128,6 +138,8 @@ fn Cookbook.find_or_add(edit self, name: Str) -> Ingredient {
 fn is_invisible(c: Char) -> Bool {
   unicode.is_default_ignorable(c) or unicode.category(c) == :control
 }
+
+fn is_padding(c: Char) -> Bool { c.is_space() or is_invisible(c) }
 
 // Two names are the same ingredient if they have the same key.
 fn key_of(name: Str) -> Text {

@@ -19,6 +19,7 @@ SHAPES = {
     "one long name": lambda count: ["crème fraîche " * count],
     "deep brackets": lambda count: ["(ripe, 1:2 " * count + ")" * count],
     "a title with many colons": lambda count: ["soup (hot, sour): " * count + "tofu"],
+    "many full stops": lambda count: [". " * count + "garlic" + " ." * count],
     "the same recipe many times": lambda count: ["basil, garlic, pine nuts"] * count,
 }
 

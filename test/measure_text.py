@@ -65,11 +65,13 @@ def overlap(one, other):
 
 def main():
     # In a long run of one character, the padding can't hide a width that's too small.
-    plain = [chr(code) for code in range(33, 127) if chr(code) not in ",;:#("]
+    plain = [chr(code) for code in range(33, 127) if chr(code) not in ",;:#(."]
     other = "éßøæœαφωбджмфшщыюљա½—…™\uffff🍅"
     runs = [character * 40 for character in [*plain, *other, "🌶\ufe0f"]]
-    runs += ["(" * 40 + ")" * 40, *(f"({mark * 40})" for mark in ",:")]
-    runs.append(f"a ({';' * 40})")  # Without the letter, this is the same name as the commas.
+    runs.append("(" * 40 + ")" * 40)
+
+    # Brackets keep these marks in a name, and the number keeps , and ; from being the same one.
+    runs += [f"{number} ({mark * 40})" for number, mark in enumerate(",;:.’")]
     names = ["i", "egg", "extra virgin olive oil", "æbleflæsk med rødbeder", "сушёные шампиньоны"]
     stew = [f"vegetable {number}" for number in range(16)]
     titles = ["Our kitchen " * 8, "ЖАРИМ ШАШЛЫК " * 8, "a\tb\nc\x01" * 30]

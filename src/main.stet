@@ -5,6 +5,7 @@ import system
 import ./clusters
 import ./cookbook { BadLine, Cookbook }
 import ./diagram { Diagram }
+import ./layout
 import ./pairings { Percent, RecipeCount, Threshold }
 import ./poster { Caption }
 
@@ -75,6 +76,9 @@ fn add_recipes(edit book: Cookbook, file: cli.File?, out: cli.File?) {
 }
 
 fn draw(book: Cookbook, options: Options) -> Text {
+  // Nobody waits in silence while more than 1,000 curves are placed and routed.
+  claim before layout.best(parts) { parts.links.size <= 1000 or io.print_error called }
+
   threshold = Threshold { together: options.together, overlap: options.overlap }
   found = pairings.find(book.recipes, book.names.size, threshold)
   proof pairings.each_is_found_once(found, book.recipes, threshold)

@@ -181,6 +181,17 @@ def check_key(page, together, overlap, density):
     assert f"Each grid has at least {density}% of its possible pairings" in key, key
 
 
+def check_message(stderr, figure):
+    advice = "pairing-blocks: {}, so try a {} --together or --overlap\n"
+    expected = ""
+    if not figure.names:
+        expected = advice.format("no pair qualifies", "lower")
+    elif len(figure.curves) > 1000:
+        crowded = f"{len(figure.curves):,} curves will be crowded and slow to draw"
+        expected = advice.format(crowded, "higher")
+    assert stderr == expected, f"expected {expected!r}, but got {stderr!r}"
+
+
 def qualifying(recipes, together, overlap):
     lists = [sorted({name.lower() for name in recipe}) for recipe in recipes]
     uses = Counter(name for names in lists for name in names)
@@ -202,6 +213,7 @@ def check(recipes, together, overlap, density):
     assert sorted(figure.names) == sorted({name for pair, _ in expected for name in pair}), options
     check_heading(page, figure, recipes)
     check_key(page, together, overlap, density)
+    check_message(run.stderr.decode(), figure)
     return Counter(cells=len(figure.cells), curves=len(figure.curves))
 
 
@@ -233,6 +245,9 @@ def main():
 
     # 999 is the last count that fits in a cell.
     assert check([["a", "b", "c"]] * 999 + [["a", "b"]], 1, 0, 60)["cells"] == 3
+
+    # Only curves crowd a poster, however many cells it has.
+    assert check([[f"item {n}" for n in range(50)]], 1, 0, 60)["cells"] > 1000
 
     large = check(made_up_recipes(rng, 100_000, 250), 3, 5, 60)
     assert large["cells"] > 5000 and large["curves"] > 1000, large

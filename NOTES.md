@@ -8,7 +8,6 @@
 - **How freely may a recipe be written?** Only a line break, commas, colons, round brackets and a leading `#` mean anything. So these are misread without a warning, and could be understood or refused instead:
   - In "basil, garlic, optional: lemon", all that's before the last colon is the title.
   - "#1 chili: beef, beans" is a comment, and a recipe that's wrapped onto a second line is two.
-- **Should a hopelessly crowded poster be refused?** It isn't, since the spec has no limit. With `--overlap 0`, a large collection can give tens of thousands of curves, and the command then works in silence for many minutes. The alternative is to stop or warn above some number of curves.
 - **May `--out` replace a file that isn't a poster?** Not here. A pipe doesn't say where its text came from, so any such file could be the recipes (rule 6). The alternative is a `--force` option.
 
 ## Rules that must always hold

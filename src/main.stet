@@ -34,6 +34,8 @@ const bad_recipe = 1
 const bad_argument = 2
 const lost_output = 3
 
+const max_uncrowded_curves = 1000
+
 fn cannot_write(cause: io.Error) -> Failure {
   Failure { exit_code: lost_output, message: "couldn't write the poster: {cause}" }
 }
@@ -88,6 +90,11 @@ fn draw(book: Cookbook, options: Options) -> Text {
 
   cluster_of = clusters.propose(found, book.names.size, options.density)
   diagram = Diagram(found, cluster_of, options.density)
+  if diagram.curves.size > max_uncrowded_curves {
+    crowded = "{diagram.curves.size.with_commas()} curves will be crowded and slow to draw"
+    io.print_error("pairing-blocks: {crowded}, so try a higher --together or --overlap")
+  }
+
   poster.render(book, diagram, Caption {
     title: options.title,
     threshold,

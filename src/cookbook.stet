@@ -73,6 +73,10 @@ table plain_form(c: Char) -> Char {
   else                               => c
 }
 
+// Most of a recipe is these characters, and it's quicker to skip a run of them than to decode each.
+const ordinary_ascii =
+  ascii_set_where(byte => byte is ' '..='~' and plain_form(Char(byte)) is not ',' | ':' | '(' | ')')
+
 // The title ends at the last colon, since titles have colons more often than ingredients do.
 fn listed_names(line: Str) -> List<Text> {
   sections = split_outside_brackets(line, ':')
@@ -89,8 +93,11 @@ fn listed_names(line: Str) -> List<Text> {
 
 // There's always at least one part. A closing bracket with none open is an ordinary character.
 fn split_outside_brackets(text: Str, separator: Char) -> List<Str> {
-  var parts = List<Str>(), start = 0, depth = 0
-  for (at, c) in unicode.char_indices(text) {
+  var parts = List<Str>(), start = 0, end = 0, depth = 0
+  loop {
+    at = text.skip(end, ordinary_ascii)
+    (c, size) = text.decode_char(at) else break
+    end = at + size
     mark = plain_form(c)
     if mark == '(' {
       depth += 1
@@ -98,7 +105,7 @@ fn split_outside_brackets(text: Str, separator: Char) -> List<Str> {
       depth -= 1
     } else if mark == separator and depth == 0 {
       parts.push(text[start..at])
-      start = at + c.utf8_size()
+      start = end
     }
   }
 
@@ -136,6 +143,7 @@ fn Cookbook.find_or_add(edit self, name: Str) -> Ingredient {
 // Text that's pasted from a web page may have zero-width spaces or soft hyphens in it, and an old
 // file may have control characters.
 fn is_invisible(c: Char) -> Bool {
+  if c is ' '..='~' { return false }  // This only saves looking it up.
   unicode.is_default_ignorable(c) or unicode.category(c) == :control
 }
 
@@ -143,9 +151,10 @@ fn is_padding(c: Char) -> Bool { c.is_space() or is_invisible(c) }
 
 // Two names are the same ingredient if they have the same key.
 fn key_of(name: Str) -> Text {
-  if name.chars.all(c => c is ' '..='~' and plain_form(c) == c) { return unicode.name_key(name) }
+  if name.skip(0, ordinary_ascii) == name.size { return unicode.name_key(name) }
 
   var plain = ""
+  plain.reserve(name.size)
   for c in name.chars {
     if not is_invisible(c) { plain.push_char(plain_form(c)) }
   }

@@ -75,6 +75,14 @@ test "a name is drawn with the marks that it was first typed with" {
   expect lists("egg (raw; cold), egg (raw, cold)") == ["egg (raw; cold)"]
 }
 
+test "the lines that README.md warns of follow the simple rules, and its rewrites work" {
+  expect lists("basil, garlic, optional: lemon") == ["lemon"]
+  expect lists("basil, garlic, lemon (optional)") == ["basil+garlic+lemon (optional)"]
+  expect lists("Rice: water 1:2, salt") == ["2+salt"]
+  expect lists("#1 chili: beef\nNo. 1 chili: beans") == ["beans"]
+  expect lists("Pesto: basil,\n  garlic") == ["basil", "garlic"]
+}
+
 test "blank lines, comments and stray commas are skipped" {
   expect lists("# mine\n\n  \n,egg,, milk,\n") == ["egg+milk"]
   expect lists("").is_empty()

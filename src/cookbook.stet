@@ -7,6 +7,15 @@ pub type Ingredient = Size
 // This holds a set, so an ingredient that's listed twice counts once.
 pub data Recipe { ingredients: Set<Ingredient> }
 
+// Two names are the same ingredient if they have the same key.
+pub data Name { key: Text, drawn: Text }
+
+// What a spelling is to count as.
+pub type Meaning = counted(Name) | left_out
+
+// A name that the recipes were typed with. It has no ingredient if it's left out.
+pub data Spelling { text: Text, ingredient: Ingredient? }
+
 pub type Cookbook {
   pub readonly names: List<Text> = [],
   pub readonly recipes: List<Recipe> = [],
@@ -132,12 +141,48 @@ fn single_spaced(name: Str) -> Text {
 
 fn Cookbook.find_or_add(edit self, name: Str) -> Ingredient {
   key = key_of(name)
-  if @by_key.get(key) is some(known) { return known }
+  @by_key.get(key) else @add(Name { key, drawn: as_drawn(name) })
+}
 
+fn Cookbook.add(edit self, take name: Name) -> Ingredient {
   added = @names.size
-  @by_key[key] = added
-  @names.push(as_drawn(name))
+  @by_key[take name.key] = added
+  @names.push(take name.drawn)
   added
+}
+
+// These are in the order of `names`, since a Map keeps the order that its keys were added in.
+pub fn Cookbook.keyed_names(self) -> List<Name> {
+  @by_key.map((key, ingredient) => Name { key, drawn: @names[ingredient] })
+}
+
+// Replaces each name with its meaning, and returns the old names in the order they were first met.
+pub fn Cookbook.rename(edit self, meanings: [Meaning]) -> List<Spelling> {
+  require meanings.size == @names.size
+
+  var renamed = Cookbook(), spellings = List<Spelling>()
+  for at, meaning in meanings {
+    ingredient: Ingredient? = match meaning {
+      :counted(name) => renamed.by_key.get(name.key) else renamed.add(name)
+      :left_out => none
+    }
+
+    spellings.push(Spelling { text: @names[at], ingredient })
+  }
+
+  for edit recipe in @recipes { recipe = recipe.renumbered(spellings) }
+  @names = renamed.names
+  @by_key = renamed.by_key
+  spellings
+}
+
+fn Recipe.renumbered(self, spellings: [Spelling]) -> Recipe {
+  var ingredients = Set<Ingredient>()
+  for spelling in @ingredients {
+    if spellings[spelling].ingredient is some(ingredient) { _ = ingredients.add(ingredient) }
+  }
+
+  Recipe { ingredients }
 }
 
 // Text that's pasted from a web page may have zero-width spaces or soft hyphens in it, and an old
@@ -149,7 +194,6 @@ fn is_invisible(c: Char) -> Bool {
 
 fn is_padding(c: Char) -> Bool { c.is_space() or is_invisible(c) }
 
-// Two names are the same ingredient if they have the same key.
 fn key_of(name: Str) -> Text {
   if name.skip(0, ordinary_ascii) == name.size { return unicode.name_key(name) }
 

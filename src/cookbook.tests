@@ -159,6 +159,23 @@ test "files share their ingredients" {
   expect book.recipes[1].ingredients.keys() == [1, 2]
 }
 
+test "renaming merges ingredients and leaves some out, but keeps every recipe" {
+  var book = cookbook_of("Eggs, salt, EGG\nsalt\nmilk, eggs")
+  [_, _, egg, milk] = book.keyed_names() else panic("there are four spellings")
+  spellings = book.rename([:counted(egg), :left_out, :counted(egg), :counted(milk)])
+  expect book.names == ["egg", "milk"]
+  expect book.recipes.map(recipe => recipe.ingredients.keys()) == [[0], [], [1, 0]]
+  expect spellings.map(each => copy each.text) == ["eggs", "salt", "egg", "milk"]
+  expect spellings.map(each => each.ingredient) == [0, none, 0, 1]
+}
+
+test "renaming each name as itself changes nothing" (text: Text) {
+  before = cookbook_of(text) catch BadLine(_) { return }
+  var book = copy before
+  _ = book.rename(book.keyed_names().map(name => Meaning.counted(name)))
+  expect book == before
+}
+
 test "a bad line is refused by its number" {
   expect lists("egg\r\n\r\nToast:") fails BadLine { number: 3, problem: :no_ingredients }
   expect lists("egg\n\u{c}Toast:") fails BadLine { number: 2, problem: :no_ingredients }

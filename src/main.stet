@@ -3,8 +3,9 @@ import cli
 import io
 import system
 import ./clusters
-import ./cookbook { BadLine, Cookbook }
+import ./cookbook { BadLine, Cookbook, Meaning }
 import ./diagram { Diagram }
+import ./index
 import ./layout
 import ./pairings { Percent, RecipeCount, Threshold }
 import ./poster { Caption }
@@ -18,7 +19,8 @@ data Options {
   overlap: Percent = 20,                // and at least this part of the recipes that use either one
   density: Percent = 60,                // a grid has at least this part of its possible pairings
   title: Text = "What goes with what",  // the poster's heading
-}
+  names: Bool,                          // list the ingredients and their spellings instead
+} where not (names and out is not none), "--names prints its list, so it can't be used with --out"
 
 Options is cli.Cli {
   files as "FILE",
@@ -124,6 +126,12 @@ fn write_poster(svg: Str, out: cli.File?) {
   io.save_or_print(out?.path(), add => add(svg))
 }
 
+fn print_list(list: Str) {
+  io.write_stdout(list) catch e {
+    fail Failure { exit_code: lost_output, message: "couldn't write the list: {e}" }
+  }
+}
+
 fn run(options: Options) {
   // Nothing is written but the poster, and only if every input and the output were accepted.
   claim never uses files except [files.read, io.save_or_print]
@@ -133,6 +141,12 @@ fn run(options: Options) {
   var book = Cookbook()
   if options.files.is_empty() { add_recipes(edit book, none, options.out) }
   for file in options.files { add_recipes(edit book, file, options.out) }
+
+  if options.names {
+    spellings = book.rename(book.keyed_names().map(name => Meaning.counted(name)))
+    print_list(index.render(book, spellings))
+    return
+  }
 
   svg = draw(book, options)
   write_poster(svg, options.out) catch io.Error(e) { fail cannot_write(e) }

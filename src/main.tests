@@ -171,3 +171,38 @@ test "one very common pair doesn't leave the other cells pale" with scenarios {
     expect poster.count("fill-opacity='1.00'") >= 12 * 11
   })
 }
+
+// What's printed for --names, given each line's fields with " | " between them.
+fn listed(lines: [Str]) -> CommandResult {
+  CommandResult { stdout: lines.map(line => line.replace(" | ", "\t") + "\n").join("") }
+}
+
+test "--names lists today's ingredients, with no hint" with scenarios {
+  recipes = """
+    Salad: Tomatoes (ripe, diced), BASIL, basil., 2 eggs
+    # a comment
+    Dip: za’atar, basil, egg
+    Bread: Za'atar; Éclair
+
+    """
+  with_tool(() => {
+    expect run_command("--names", input: recipes) == listed([
+      "2 | basil | basil",
+      "2 | za’atar | za’atar",
+      "1 | 2 eggs | 2 eggs",
+      "1 | egg | egg",
+      "1 | tomatoes (ripe, diced) | tomatoes (ripe, diced)",
+      "1 | éclair | éclair",
+    ])
+  })
+}
+
+test "--names is refused with --out, and prints nothing after a bad line" with scenarios {
+  with_tool(() => {
+    result = run_command("--names -o names.txt", input: "onion, egg\n")
+    expect result.exit_code == 2 and result.stdout == "" and result.stderr.contains("--out")
+    expect read_file("names.txt") is none
+    expect run_command("--names pesto bad")
+      == refusal(1, "bad, line 2: {cookbook.Problem.no_ingredients.message}")
+  })
+}

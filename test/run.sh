@@ -86,6 +86,10 @@ for output in loop nowhere/poster.svg in/poster.svg folder "$(printf '%0300d' 0)
   cat in | expect_exit 3 "$PROGRAM" -o "$output"
 done
 
+# A list that's lost is reported too.
+expect_exit 3 sh -c '"$PROGRAM" in --names > /dev/full'
+expect_text err "couldn't write the list"
+
 # A device, such as a terminal, can be both the input and the output.
 expect_exit 0 "$PROGRAM" -o /dev/null < /dev/null
 

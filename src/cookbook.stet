@@ -10,8 +10,14 @@ pub data Recipe { ingredients: Set<Ingredient> }
 // Two names are the same ingredient if they have the same key.
 pub data Name { key: Text, drawn: Text }
 
+pub fn Name.new(typed: Str) -> Name { Name { key: key_of(typed), drawn: as_drawn(typed) } }
+
 // What a spelling is to count as.
 pub type Meaning = counted(Name) | left_out
+
+pub fn Meaning.key(self) -> Str? {
+  if self is :counted(name) { name.key } else { none }
+}
 
 // A name that the recipes were typed with. It has no ingredient if it's left out.
 pub data Spelling { text: Text, ingredient: Ingredient? }
@@ -39,10 +45,18 @@ pub table Problem | message: Str {
 
 pub data BadLine { number: Int, problem: Problem }
 
+// `title` has the text before each colon, so it's empty if there's no title.
+pub data Line { number: Int, title: List<Str>, names: List<Text> }
+
 pub fn Cookbook.new() -> Cookbook { Cookbook {} }
 
 // Adds the recipes of one file.
 pub fn Cookbook.read(edit self, contents: [u8]) {
+  each_line(contents, line => @add_recipe(line.names))
+}
+
+// Passes on each line of a file of recipes or a pantry, apart from blank lines and comments.
+pub fn each_line<E>(contents: [u8], handle: fn(Line) fails E) {
   var number = 0
 
   // Files that were joined together may have a byte-order mark on any line.
@@ -51,7 +65,13 @@ pub fn Cookbook.read(edit self, contents: [u8]) {
   for bytes in unix_text.split('\n') {
     number += 1
     text = bytes.utf8() else fail BadLine { number, problem: :not_utf8 }
-    for line in unicode.split_where(text, is_other_line_break) { @read_line(line, number) }
+    for line in unicode.split_where(text, is_other_line_break) {
+      trimmed = unicode.trim_where(line, is_padding)
+      if trimmed.is_empty() or trimmed.starts_with("#") { continue }
+
+      parsed = parse_line(line, number) catch problem { fail BadLine { number, problem } }
+      handle(parsed)
+    }
   }
 }
 
@@ -60,13 +80,7 @@ fn is_other_line_break(c: Char) -> Bool {
   c is '\u{b}' | '\u{c}' | '\u{85}' | '\u{2028}' | '\u{2029}'
 }
 
-fn Cookbook.read_line(edit self, line: Str, number: Int) {
-  trimmed = unicode.trim_where(line, is_padding)
-  if trimmed.is_empty() or trimmed.starts_with("#") { return }
-
-  names = listed_names(line) catch problem { fail BadLine { number, problem } }
-  if names.is_empty() { fail BadLine { number, problem: :no_ingredients } }
-
+fn Cookbook.add_recipe(edit self, names: [Text]) {
   var ingredients = Set<Ingredient>()
   for name in names { _ = ingredients.add(@find_or_add(name)) }
   @recipes.push(Recipe { ingredients })
@@ -87,8 +101,8 @@ const ordinary_ascii =
   ascii_set_where(byte => byte is ' '..='~' and plain_form(Char(byte)) is not ',' | ':' | '(' | ')')
 
 // The title ends at the last colon, since titles have colons more often than ingredients do.
-fn listed_names(line: Str) -> List<Text> {
-  sections = split_outside_brackets(line, ':')
+fn parse_line(line: Str, number: Int) -> Line {
+  var sections = split_outside_brackets(line, ':')
   last = sections.size - 1
 
   // What's between two colons may be a part of the title, but with a comma it may be ingredients.
@@ -96,7 +110,13 @@ fn listed_names(line: Str) -> List<Text> {
     if split_outside_brackets(sections[at], ',').size > 1 { fail Problem.unclear_title }
   }
 
-  items = split_outside_brackets(sections[last], ',')
+  names = listed_names(sections.remove(last))
+  if names.is_empty() { fail Problem.no_ingredients }
+  Line { number, title: sections, names }
+}
+
+pub fn listed_names(section: Str) -> List<Text> {
+  items = split_outside_brackets(section, ',')
   items.map(item => single_spaced(without_closing_stops(item))).filter(name => not name.is_empty())
 }
 

@@ -3,11 +3,13 @@ import cli
 import io
 import system
 import ./clusters
-import ./cookbook { BadLine, Cookbook, Meaning }
+import ./cookbook { BadLine, Cookbook, Spelling }
 import ./diagram { Diagram }
 import ./index
 import ./layout
+import ./naming
 import ./pairings { Percent, RecipeCount, Threshold }
+import ./pantry { BadEntry, Pantry }
 import ./poster { Caption }
 
 // Draws an SVG poster of the ingredients that often appear together. Each line of the input is a
@@ -19,6 +21,7 @@ data Options {
   overlap: Percent = 20,                // and at least this part of the recipes that use either one
   density: Percent = 60,                // a grid has at least this part of its possible pairings
   title: Text = "What goes with what",  // the poster's heading
+  pantry: cli.File?,                    // your own names, with lines such as "tomato: passata"
   names: Bool,                          // list the ingredients and their spellings instead
 } where not (names and out is not none), "--names prints its list, so it can't be used with --out"
 
@@ -27,12 +30,13 @@ Options is cli.Cli {
   out as "-o --out FILE",
   together as "-n --together N",
   overlap as "--overlap PERCENT",
-  density as "-d --density PERCENT"
+  density as "-d --density PERCENT",
+  pantry as "--pantry FILE"
 }
 
 type Failure { exit_code: u8, message: Text }
 
-const bad_recipe = 1
+const bad_line = 1
 const bad_argument = 2
 const lost_output = 3
 
@@ -43,39 +47,56 @@ fn cannot_write(cause: io.Error) -> Failure {
 }
 
 // Reads standard input if there's no file. Refuses an input that saving to `out` would replace.
-fn read_input(file: cli.File?, out: cli.File?) -> List<u8> {
+fn read_input(file: cli.File?, kind: Str, out: cli.File?) -> List<u8> {
   if file is some(named) {
-    refuse_if_output(io.stat(named.path()), out)
+    refuse_if_output(io.stat(named.path()), kind, out)
     io.reader(named.path()).read_all()
   } else if io.open_stdin() is some(redirected) {
-    refuse_if_output(redirected.stat(), out)
+    refuse_if_output(redirected.stat(), kind, out)
     redirected.read_all()
   } else {
     // This may still be a file, if it's open for writing too or some of it has been read.
-    if out is not none { refuse_if_output(io.stat("/dev/stdin"), out) }
+    if out is not none { refuse_if_output(io.stat("/dev/stdin"), kind, out) }
     io.read_stdin()
   }
 }
 
-fn refuse_if_output(input: io.Stat?, out: cli.File?) {
+fn refuse_if_output(input: io.Stat?, kind: Str, out: cli.File?) {
   (some(source), some(named)) = (input, out) else return
   existing = io.stat(named.path()) catch e { fail cannot_write(e) }
   if existing is some(target) and target.kind == :file and source.is_same_file(target) {
     fail Failure {
       exit_code: bad_argument,
-      message: "the poster would replace the recipes in {named.text()}",
+      message: "the poster would replace the {kind} in {named.text()}",
     }
   }
 }
 
-fn add_recipes(edit book: Cookbook, file: cli.File?, out: cli.File?) {
-  contents = read_input(file, out) catch io.Error(e) {
-    fail Failure { exit_code: bad_argument, message: "{e}" }
-  }
+fn cannot_read(cause: io.Error) -> Failure {
+  Failure { exit_code: bad_argument, message: "{cause}" }
+}
 
+fn refused_line(file: cli.File?, number: Int, message: Str) -> Failure {
+  source = if file is some(named) { named.text() } else { "standard input" }
+  Failure { exit_code: bad_line, message: "{source}, line {number}: {message}" }
+}
+
+fn add_recipes(edit book: Cookbook, file: cli.File?, out: cli.File?) {
+  contents = read_input(file, "recipes", out) catch io.Error(e) { fail cannot_read(e) }
   book.read(contents) catch BadLine { number, problem } {
-    source = if file is some(named) { named.text() } else { "standard input" }
-    fail Failure { exit_code: bad_recipe, message: "{source}, line {number}: {problem.message}" }
+    fail refused_line(file, number, problem.message)
+  }
+}
+
+fn read_pantry(file: cli.File?, out: cli.File?) -> Pantry {
+  if file is none { return Pantry() }
+
+  contents = read_input(file, "pantry", out) catch io.Error(e) { fail cannot_read(e) }
+  Pantry.read(contents) catch e {
+    fail match e {
+      BadLine(bad) => refused_line(file, bad.number, bad.problem.message)
+      BadEntry(bad) => refused_line(file, bad.number, bad.problem.message())
+    }
   }
 }
 
@@ -136,14 +157,21 @@ fn run(options: Options) {
   // Nothing is written but the poster, and only if every input and the output were accepted.
   claim never uses files except [files.read, io.save_or_print]
   claim before io.save_or_print(_, _) { add_recipes never failed and refuse_if_output never failed }
+  claim before io.save_or_print(_, _) { read_pantry returned _ }
   claim before io.save_or_print(_, _) { last is_safe_to_write returned true }
 
+  own_names = read_pantry(options.pantry, options.out)
   var book = Cookbook()
   if options.files.is_empty() { add_recipes(edit book, none, options.out) }
   for file in options.files { add_recipes(edit book, file, options.out) }
 
+  // A plain poster has no use for renaming, which is another pass through the recipes.
+  var spellings = List<Spelling>()
+  if options.pantry is not none or options.names {
+    spellings = book.rename(naming.meanings(book.keyed_names(), own_names))
+  }
+
   if options.names {
-    spellings = book.rename(book.keyed_names().map(name => Meaning.counted(name)))
     print_list(index.render(book, spellings))
     return
   }

@@ -206,3 +206,52 @@ test "--names is refused with --out, and prints nothing after a bad line" with s
       == refusal(1, "bad, line 2: {cookbook.Problem.no_ingredients.message}")
   })
 }
+
+test "a pantry alone only matches whole names" with scenarios {
+  recipes = "Jalapeno, jalapenos, salt, 1 tsp salt\nripe jalapeño, JALAPEÑO\n"
+  with_tool(() => {
+    write_file("pantry.txt", "jalapeño: jalapeno\n-: salt\n~: ripe\n")
+    expect run_command("--pantry pantry.txt --names", input: recipes) == listed([
+      "2 | jalapeño | jalapeno, jalapeño",
+      "1 | 1 tsp salt | 1 tsp salt",
+      "1 | jalapenos | jalapenos",
+      "1 | ripe jalapeño | ripe jalapeño",
+      "0 | - | salt",
+    ])
+  })
+}
+
+test "the heading counts emptied recipes, but no name that's left out or unused" with scenarios {
+  with_tool(() => {
+    write_file("pantry.txt", "Tomato: passata\n-: salt\nsaffron\n")
+    poster = run_command("--pantry pantry.txt -n 1", input: "passata, basil, salt\nsalt").stdout
+    expect poster.contains("2 recipes · 2 of 2 ingredients paired")
+    expect poster.contains("tomato + basil: 1 recipe")
+  })
+}
+
+test "a pantry that can't be used is named" with scenarios {
+  with_tool(() => {
+    expect run_command("pesto --pantry x") == refusal(2, "\"x\": no such file or folder")
+    expect run_command("pesto --pantry bad")
+      == refusal(1, "bad, line 2: {cookbook.Problem.no_ingredients.message}")
+
+    write_file("pantry.txt", "onion: scallion\nscallion: spring onion\n")
+    expect run_command("--pantry pantry.txt --names", input: "onion, egg\n")
+      == refusal(1, "pantry.txt, line 2: \"scallion\" already counts as \"onion\"")
+
+    write_file("pantry.txt", "-: salt\nsalt\n")
+    expect run_command("pesto --pantry pantry.txt")
+      == refusal(1, "pantry.txt, line 2: \"salt\" is already left out")
+  })
+}
+
+test "saving never replaces the pantry, even if it's empty or begins like a poster" with scenarios {
+  contents = each("-: salt\n", "", "<svg >: egg\n")
+  with_tool(() => {
+    write_file("mine", contents)
+    expect run_command("pesto -n 1 --pantry mine -o ./mine")
+      == refusal(2, "the poster would replace the pantry in ./mine")
+    expect read_file("mine") == contents
+  })
+}

@@ -1,0 +1,71 @@
+// A cook's own names, from the file that --pantry gives.
+import ./cookbook { Line, Meaning, Name }
+
+// Both are by the names' keys.
+pub type Pantry {
+  pub readonly meanings: Map<Text, Meaning> = Map(),
+  pub readonly fillers: Set<Text> = Set(),
+}
+
+pub type Problem = bad_title | long_filler(Text) | clash(Text, earlier: Meaning)
+
+pub data BadEntry { number: Int, problem: Problem }
+
+pub fn Problem.message(self) -> Text {
+  match self {
+    :bad_title => "the title has to be exactly one name (as in tomato: passata)"
+    :long_filler(name) => "a filler has to be one word, and \"{name}\" isn't"
+    :clash(name, :counted(ingredient)) => "\"{name}\" already counts as \"{ingredient.drawn}\""
+    :clash(name, :left_out) => "\"{name}\" is already left out"
+  }
+}
+
+pub fn Pantry.new() -> Pantry { Pantry {} }
+
+pub fn Pantry.read(contents: [u8]) -> Pantry {
+  var pantry = Pantry()
+  cookbook.each_line(contents, line => {
+    pantry.add_line(line) catch problem { fail BadEntry { number: line.number, problem } }
+  })
+
+  pantry
+}
+
+fn Pantry.add_line(edit self, line: Line) {
+  names = line.names.map(typed => Name(typed))
+  if line.title.is_empty() {
+    for name in names { @define(name, :counted(name)) }
+    return
+  }
+
+  title = only_name(line.title)
+  match title.key {
+    "~" => for name in names { @add_filler(name) }
+    "-" => for name in names { @define(name, :left_out) }
+    else => {
+      @define(title, :counted(title))
+
+      // An earlier line may have typed the title another way, and that's how it's drawn.
+      meaning = @meanings[title.key]
+      for name in names { @define(name, meaning) }
+    }
+  }
+}
+
+fn only_name(title: [Str]) -> Name {
+  [section] = title else fail Problem.bad_title
+  names = cookbook.listed_names(section) catch _ { fail Problem.bad_title }
+  [typed] = names else fail Problem.bad_title
+  Name(typed)
+}
+
+fn Pantry.add_filler(edit self, word: Name) {
+  if word.key.has(' ') { fail Problem.long_filler(word.drawn) }
+  _ = @fillers.add(word.key)
+}
+
+// A name never changes its meaning, so the order of the lines doesn't matter.
+fn Pantry.define(edit self, name: Name, meaning: Meaning) {
+  earlier = @meanings.get_or_insert(name.key, meaning)
+  if earlier.key() != meaning.key() { fail Problem.clash(name.drawn, earlier) }
+}

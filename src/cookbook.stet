@@ -143,20 +143,40 @@ fn split_outside_brackets(text: Str, separator: Char) -> List<Str> {
   parts
 }
 
+// The words outside a name's brackets. Each aside leaves a space.
+pub fn words_outside_brackets(name: Str) -> List<Text> {
+  var kept = "", depth = 0
+  for c in name.chars {
+    mark = plain_form(c)
+    if mark == '(' {
+      depth += 1
+      kept.push(' ')
+    } else if mark == ')' and depth > 0 {
+      depth -= 1
+    } else if depth == 0 {
+      kept.push_char(c)
+    }
+  }
+
+  visible_words(kept).map(word => copy word)
+}
+
 fn is_full_stop(c: Char) -> Bool { c is '.' | '。' }
 
 // Padding before the first closing stop stays, since it may be the invisible end of an emoji.
-fn without_closing_stops(name: Str) -> Str {
+pub fn without_closing_stops(name: Str) -> Str {
   (body, ending) = unicode.split_suffix_where(name, c => is_full_stop(c) or is_padding(c))
   (before_stops, _) = unicode.split_prefix_where(ending, c => not is_full_stop(c))
   name[..body.size + before_stops.size]
 }
 
+fn single_spaced(name: Str) -> Text { visible_words(name).join(" ") }
+
 // A word that can't be seen is only a part of the space around it.
-fn single_spaced(name: Str) -> Text {
+fn visible_words(name: Str) -> List<Str> {
   var words = unicode.words(name)
   words.retain(word => not word.chars.all(is_invisible))
-  words.join(" ")
+  words
 }
 
 fn Cookbook.find_or_add(edit self, name: Str) -> Ingredient {

@@ -21,6 +21,7 @@ data Options {
   overlap: Percent = 20,                // and at least this part of the recipes that use either one
   density: Percent = 60,                // a grid has at least this part of its possible pairings
   title: Text = "What goes with what",  // the poster's heading
+  bare: Bool,                           // drop amounts, asides and filler words from names
   pantry: cli.File?,                    // your own names, with lines such as "tomato: passata"
   names: Bool,                          // list the ingredients and their spellings instead
 } where not (names and out is not none), "--names prints its list, so it can't be used with --out"
@@ -167,8 +168,8 @@ fn run(options: Options) {
 
   // A plain poster has no use for renaming, which is another pass through the recipes.
   var spellings = List<Spelling>()
-  if options.pantry is not none or options.names {
-    spellings = book.rename(naming.meanings(book.keyed_names(), own_names))
+  if options.bare or options.pantry is not none or options.names {
+    spellings = book.rename(naming.meanings(book.keyed_names(), own_names, options.bare))
   }
 
   if options.names {

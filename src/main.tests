@@ -255,3 +255,26 @@ test "saving never replaces the pantry, even if it's empty or begins like a post
     expect read_file("mine") == contents
   })
 }
+
+test "--bare drops amounts, asides and fillers" with scenarios {
+  recipes = """
+    Sauce: 2 Tbsp. olive oil, 3 large cloves of garlic, minced, 1 (28 oz) can crushed tomatoes, salt to taste
+    Stew: 1,5 l stock, 2-3 garlic cloves, 2 cloves, 1½ cups cream of tartar, olive(the best)oil
+    Pakora: gram flour 200g, a pinch of salt, 2% milk, （to serve）
+
+    """
+  with_tool(() => {
+    expect run_command("--bare --names", input: recipes) == listed([
+      "2 | garlic | 3 large cloves of garlic, 2-3 garlic cloves",
+      "2 | olive oil | 2 tbsp. olive oil, olive(the best)oil",
+      "2 | salt | salt to taste, a pinch of salt",
+      "1 | 2% milk | 2% milk",
+      "1 | cloves | 2 cloves",
+      "1 | cream of tartar | 1½ cups cream of tartar",
+      "1 | gram flour | gram flour 200g",
+      "1 | stock | 5 l stock",
+      "1 | tomatoes | 1 (28 oz) can crushed tomatoes",
+      "0 | - | minced, 1, （to serve）",
+    ])
+  })
+}

@@ -1,0 +1,49 @@
+// How --bare turns "3 large cloves of garlic (peeled)" into "garlic".
+import unicode
+import ./cookbook { Name, without_closing_stops, words_outside_brackets }
+import ./pantry { Pantry }
+
+const units: Set<Text> = Set.of([
+  "g", "grams", "kg", "ml", "l", "oz", "ounce", "lb", "pound", "tsp", "teaspoon", "tbsp",
+  "tablespoon", "cup", "can", "tin", "slice", "sprig", "stalk", "handful", "pinch", "bunch",
+])
+
+const common_fillers: Set<Text> = Set.of([
+  "a", "an", "x", "of", "to", "or", "and", "for", "taste", "optional", "large", "medium", "small",
+  "fresh", "freshly", "finely", "chopped", "crushed", "diced", "grated", "melted", "minced",
+  "peeled", "sliced",
+])
+
+// U+2044 is the fraction slash, and after it come Unicode's one-character fractions.
+fn is_in_number(c: Char) -> Bool {
+  c is '0'..='9' | '.' | '/' | '-' | '–' | '\u{2044}' | '¼'..='¾' | '⅐'..='⅟' | '↉'
+}
+
+// A number, a unit, or a number with a unit joined to it.
+fn is_amount(word: Str) -> Bool {
+  (_, unit) = unicode.split_prefix_where(word, is_in_number)
+  unit.is_empty() or units.has(unit) or units.has(unit.trim_suffix("s"))
+}
+
+fn is_filler(word: Str, has_garlic: Bool, pantry: Pantry) -> Bool {
+  is_amount(word)
+    or common_fillers.has(word)
+    or (has_garlic and word is "clove" | "cloves")
+    or pantry.fillers.has(word)
+}
+
+fn joined(words: [Text]) -> Text { without_closing_stops(words.join(" ")) }
+
+// Returns none if nothing is left. Only the key decides what's dropped, so it doesn't matter which
+// way of typing a name was met first.
+pub fn shortened(name: Name, pantry: Pantry) -> Name? {
+  words = words_outside_brackets(name.key)
+  unstopped = words.map(word => without_closing_stops(word))
+  has_garlic = unstopped.has("garlic")
+  first = try unstopped.find_where(word => not is_filler(word, has_garlic, pantry))
+  last = try unstopped.find_last_where(word => not is_filler(word, has_garlic, pantry))
+  Name {
+    key: joined(words[first..last + 1]),
+    drawn: joined(words_outside_brackets(name.drawn)[first..last + 1]),
+  }
+}

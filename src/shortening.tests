@@ -1,0 +1,58 @@
+// The name that's drawn, or "" if the item is left out.
+fn short(typed: Str, pantry_text: Str = "") -> Text {
+  shortened(Name(typed), Pantry.read(pantry_text))?.drawn else ""
+}
+
+test "an aside leaves a space, whatever its brackets and whatever is in it" {
+  expect short("olive(the (very) best, 1:2）oil") == "olive oil"
+  expect short("（a）egg (b)\u{200b}(c)") == "egg"
+  expect short("1) egg (raw))") == "1) egg )"
+}
+
+test "each number, unit and common word goes from both ends, and stays in the middle" {
+  numbers = "2 1.5 1/2 2-3 2–3 ½ 1¼ ¾ ⅐ ⅓ ⅞ 1\u{2044}2 - ."
+  unit_words = "g grams kg ml l oz ounce lb pound tsp teaspoon tbsp tablespoon cup can tin slice"
+    + " sprig stalk handful pinch bunch"
+  others = "a an x of to or and for taste optional large medium small fresh freshly finely"
+    + " chopped crushed diced grated melted minced peeled sliced"
+  measures = unit_words.words().map(unit => "{unit} {unit}s 200{unit} 1½{unit}s").join(" ")
+  all = "{numbers} {measures} {others}"
+  for word in all.words() {
+    expect short("{word} {unicode.upper(word)}. sea {word} salt {word}。 {word}")
+      == "sea {word} salt"
+    expect short(word) == ""
+  }
+}
+
+test "words that only look like fillers stay" {
+  word =
+    each("gram", "s", "2s", "2%", "g200", "2x", "2large", "smalls", "cupss", "pinches", "²", "٢")
+  expect short("{word} flour {word}") == "{word} flour {word}"
+}
+
+test "a clove is only a filler beside garlic" {
+  expect short(each("1 clove of garlic", "Garlic cloves", "2 cloves garlic. minced")) == "garlic"
+  expect short(each("2 cloves", "2 cloves (not garlic)")) == "cloves"
+  expect short("cloves garlicky") == "cloves garlicky"
+}
+
+test "what's left is an ordinary name" {
+  expect shortened(Name("2 T\u{ad}SP Za’atar.. 。 (dry)"), Pantry()) == Name("za’atar")
+  expect short("1 St. Agur") == "st. agur"
+  expect short("2 🌶\u{fe0f}. (hot)") == "🌶\u{fe0f}"
+}
+
+test "a pantry's fillers are plain words" {
+  expect short("2 EL. ripe pears ripe", "~: Ripe, el") == "pears"
+  expect short("2el pears els", "~: el") == "2el pears els"
+}
+
+test "any shortened name is drawn with all its words, and can't be shortened again" (typed: Text) {
+  var book = cookbook.Cookbook()
+  book.read("2 g {typed} (x) diced") catch _ { return }
+  for name in book.keyed_names() {
+    once = shortened(name, Pantry()) else continue
+    expect unicode.words(once.key).size == unicode.words(once.drawn).size
+    expect shortened(once, Pantry()) == once
+  }
+}

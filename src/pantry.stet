@@ -1,10 +1,11 @@
 // A cook's own names, from the file that --pantry gives.
 import ./cookbook { Line, Meaning, Name }
 
-// Both are by the names' keys.
+// Names and fillers are held as their keys. `word_counts` has the length of each name, in words.
 pub type Pantry {
   pub readonly meanings: Map<Text, Meaning> = Map(),
   pub readonly fillers: Set<Text> = Set(),
+  pub readonly word_counts: Set<Int> = Set(),
 }
 
 pub type Problem = bad_title | long_filler(Text) | clash(Text, earlier: Meaning)
@@ -66,6 +67,7 @@ fn Pantry.add_filler(edit self, word: Name) {
 
 // A name never changes its meaning, so the order of the lines doesn't matter.
 fn Pantry.define(edit self, name: Name, meaning: Meaning) {
+  _ = @word_counts.add(name.key.words().count())
   earlier = @meanings.get_or_insert(name.key, meaning)
   if earlier.key() != meaning.key() { fail Problem.clash(name.drawn, earlier) }
 }

@@ -47,6 +47,26 @@ test "a pantry's fillers are plain words" {
   expect short("2el pears els", "~: el") == "2el pears els"
 }
 
+test "a pantry's name is never shortened, even if it's all fillers" {
+  name = each("5 spice", "pepper (black)", "(secret)", "1 pound")
+  expect short(name, each("", "mine: ", "-: ") + name) == name
+}
+
+test "fillers stay if they're a part of a pantry's name, but asides don't" {
+  expect short("2 tsp 5 (hot) Spice. to taste", "5 spice") == "5 spice"
+  expect short("2 cans 7 x (cold)", "7 x") == "7 x"
+  expect short("1 tsp pepper (black)", "pepper (black)") == "pepper"
+  expect short("2 tsp hot 5 spice", "5 spice, tsp hot") == "hot 5 spice"
+}
+
+test "the pantry's name with the most words is used, and then the leftmost" {
+  item = "2 fresh minced beef sliced"
+  expect short(item, "beef, minced beef, minced beef sliced") == "minced beef sliced"
+  expect short(item, "beef sliced, minced beef") == "minced beef"
+  expect short("large fresh minced", "fresh minced, large fresh") == "large fresh"
+  expect short("2 minced beef . . x", "beef, minced beef, a b c") == "minced beef"
+}
+
 test "any shortened name is drawn with all its words, and can't be shortened again" (typed: Text) {
   var book = cookbook.Cookbook()
   book.read("2 g {typed} (x) diced") catch _ { return }

@@ -278,3 +278,69 @@ test "--bare drops amounts, asides and fillers" with scenarios {
     ])
   })
 }
+
+test "a plural joins a singular from any file" with scenarios {
+  with_tool(() => {
+    write_file("a.txt", "2 eggs, 3 tomatoes, cherries, lentils, bay leaves\n")
+    write_file("b.txt", "1 egg, 2 eggs, tomato, bay leaf\n1 cherry, basil. (torn), Basil\n")
+    expect run_command("--bare --names a.txt b.txt") == listed([
+      "2 | cherry | cherries, 1 cherry",
+      "2 | egg | 2 eggs, 1 egg",
+      "2 | tomato | 3 tomatoes, tomato",
+      "1 | basil | basil. (torn), basil",
+      "1 | bay leaf | bay leaf",
+      "1 | bay leaves | bay leaves",
+      "1 | lentils | lentils",
+    ])
+  })
+}
+
+test "--bare, --pantry and --names work together" with scenarios {
+  own_names = """
+    # ours
+    Cilantro: coriander leaves
+    5 spice, minced beef, peppers, pepper (black)
+    shrimp: prawn
+    -: salt, water
+    ~: ripe, EL
+    cilantro: dhania
+    saffron
+
+    """
+  recipes = """
+    A: 2 tsp 5 spice (optional), 500g minced beef, 1 lb beef, 2 ripe peppers, pepper
+    B: 2 EL dhania, fresh coriander leaves, 12 large prawns, Pepper (black), 1 tsp salt
+    C: 2 cups water, salt
+    D: shrimp, 1 tsp pepper (black)
+
+    """
+  with_tool(() => {
+    write_file("pantry.txt", own_names)
+    expect run_command("--bare --pantry pantry.txt --names", input: recipes) == listed([
+      "2 | pepper | pepper, 1 tsp pepper (black)",
+      "2 | shrimp | 12 large prawns, shrimp",
+      "1 | 5 spice | 2 tsp 5 spice (optional)",
+      "1 | beef | 1 lb beef",
+      "1 | cilantro | 2 el dhania, fresh coriander leaves",
+      "1 | minced beef | 500g minced beef",
+      "1 | pepper (black) | pepper (black)",
+      "1 | peppers | 2 ripe peppers",
+      "0 | - | 1 tsp salt, 2 cups water, salt",
+    ])
+  })
+}
+
+test "an ingredient that's spelled three ways doesn't pair with itself" with scenarios {
+  recipes =
+    "Sauce: 2 tomatoes, diced, 200 ml passata, 1 tomato (green), a pinch of salt\nBrine: salt\n"
+  with_tool(() => {
+    write_file("pantry.txt", "tomato: passata\n-: salt\n")
+    expect run_command("--bare --pantry pantry.txt -n 1 -o poster.svg", input: recipes)
+      == CommandResult {
+        stderr: "pairing-blocks: no pair qualifies, so try a lower --together or --overlap\n",
+      }
+
+    poster = read_file("poster.svg") else panic("the poster wasn't saved")
+    expect poster.contains("2 recipes · 0 of 1 ingredient paired")
+  })
+}

@@ -200,10 +200,11 @@ def qualifying(recipes, together, overlap):
             if both >= together and 100 * both >= overlap * (uses[a] + uses[b] - both)]
 
 
-def check(recipes, together, overlap, density):
-    """Returns how many pairings were cells, and how many were curves."""
-    text = "".join(f"A dish: {', '.join(recipe)}\n" for recipe in recipes)
-    options = [f"--together={together}", f"--overlap={overlap}", f"--density={density}"]
+def check(recipes, together, overlap, density, typed=None, naming=()):
+    """Returns how many pairings were cells, and how many were curves. If the program is given
+    `typed` and the options in `naming`, then `recipes` is what it should make of them."""
+    text = "".join(f"A dish: {', '.join(recipe)}\n" for recipe in typed or recipes)
+    options = [f"--together={together}", f"--overlap={overlap}", f"--density={density}", *naming]
     run = subprocess.run([os.environ["PROGRAM"], *options], input=text.encode(), capture_output=True)
     assert run.returncode == 0, run.stderr
     page = xml.fromstring(run.stdout)

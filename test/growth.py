@@ -1,8 +1,10 @@
 #!/usr/bin/env python3
 """Checks that the built program's time grows in step with its recipes, while the poster stays
 small. It compares two runs' processor time, so it doesn't depend on the machine's speed or load."""
+import itertools
 import os
 import subprocess
+from pathlib import Path
 
 SMALL = 8_000
 FACTOR = 16
@@ -21,23 +23,36 @@ SHAPES = {
     "a title with many colons": lambda count: ["soup (hot, sour): " * count + "tofu"],
     "many full stops": lambda count: [". " * count + "garlic" + " ." * count],
     "the same recipe many times": lambda count: ["basil, garlic, pine nuts"] * count,
+    "many fillers": lambda count: ["2 large " * count + "eggs" + " to taste" * count],
+    "nothing but fillers": lambda count: ["5 cups " * count],
+    "many cloves": lambda count: ["cloves " * count + "garlic"],
+    "plurals": lambda count: [f"no. {n} beans, 1 no. {n} bean" for n in range(count)],
 }
 
+# Each has options, and something that has to be printed.
+RUNS = [
+    ([], "3 pairings in 1 grid · 0 curves"),
+    (["--bare", "--pantry", "pantry", "--names"], "\tpine nuts\tpine nuts\n"),
+]
 
-def seconds_for(recipes):
+
+def seconds_for(recipes, options, expected):
     text = "\n".join(recipes) + "\n" + PESTO
+    own_names = "".join(f"own {n}: item {n}\n" for n in range(len(recipes)))
+    Path("pantry").write_text("5 spice, cream of tartar\n" + own_names)
+    command = [os.environ["PROGRAM"], *options]
     before = os.times()
-    run = subprocess.run([os.environ["PROGRAM"]], input=text.encode(), capture_output=True, check=True)
+    run = subprocess.run(command, input=text.encode(), capture_output=True, check=True)
     after = os.times()
-    assert "3 pairings in 1 grid · 0 curves" in run.stdout.decode()
+    assert expected in run.stdout.decode()
     return after.children_user - before.children_user
 
 
 def main():
     too_slow = []
-    for shape, make in SHAPES.items():
-        small, large = (seconds_for(make(count)) for count in (SMALL, FACTOR * SMALL))
-        report = f"{shape}: {small:.2f} s, and {large:.2f} s for {FACTOR} times as many"
+    for (shape, make), (options, expected) in itertools.product(SHAPES.items(), RUNS):
+        small, large = (seconds_for(make(count), options, expected) for count in (SMALL, FACTOR * SMALL))
+        report = f"{' '.join([shape, *options])}: {small:.2f} s, and {large:.2f} s for {FACTOR} times as many"
         print(report)
         if large > ALLOWED * max(small, SHORTEST):
             too_slow.append(report)

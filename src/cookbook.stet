@@ -200,8 +200,40 @@ pub fn Cookbook.keyed_names(self) -> List<Name> {
 pub fn Cookbook.rename(edit self, meanings: [Meaning]) -> List<Spelling> {
   require meanings.size == @names.size
 
+  // No spelling is lost, and none is left out or joined to another unless its meaning says so.
+  claim result.size == meanings.size
+  claim every at, spelling in result {
+    spelling.text == (old @names)[at]
+      and (spelling.ingredient is none) == (meanings[at] is :left_out)
+  }
+
+  claim every at, spelling in result {
+    every other in 0..at {
+      (spelling.ingredient == result[other].ingredient)
+        == (meanings[at].key() == meanings[other].key())
+    }
+  }
+
+  claim are_among(result, @names.size)
+
+  // Every recipe stays, and has an ingredient just if it had one of its spellings.
+  claim @recipes.size == (old @recipes).size
+  claim every at, recipe in @recipes { recipe.is_renumbered((old @recipes)[at], result) }
+
   var renamed = Cookbook(), spellings = List<Spelling>()
   for at, meaning in meanings {
+    invariant every earlier, spelling in spellings {
+      match meanings[earlier] {
+        :counted(name) =>
+          renamed.by_key.has(name.key) and spelling.ingredient == renamed.by_key.get(name.key)
+        :left_out => spelling.ingredient is none
+      }
+    }
+
+    invariant every key, number in renamed.by_key {
+      every other_key, other in renamed.by_key { key == other_key or number != other }
+    }
+
     ingredient: Ingredient? = match meaning {
       :counted(name) => renamed.by_key.get(name.key) else renamed.add(name)
       :left_out => none
@@ -216,7 +248,23 @@ pub fn Cookbook.rename(edit self, meanings: [Meaning]) -> List<Spelling> {
   spellings
 }
 
+pub spec fn are_among(spellings: [Spelling], ingredient_count: Int) -> Bool {
+  every spelling in spellings {
+    if spelling.ingredient is some(ingredient) { ingredient < ingredient_count }
+  }
+}
+
+spec fn Recipe.is_renumbered(self, typed: Recipe, spellings: [Spelling]) -> Bool {
+  every ingredient: Ingredient {
+    @ingredients.has(ingredient) == any at in typed.ingredients {
+      at < spellings.size and spellings[at].ingredient == ingredient
+    }
+  }
+}
+
 fn Recipe.renumbered(self, spellings: [Spelling]) -> Recipe {
+  claim result.is_renumbered(self, spellings)
+
   var ingredients = Set<Ingredient>()
   for spelling in @ingredients {
     if spellings[spelling].ingredient is some(ingredient) { _ = ingredients.add(ingredient) }

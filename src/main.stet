@@ -161,6 +161,11 @@ fn run(options: Options) {
   claim before io.save_or_print(_, _) { read_pantry returned _ }
   claim before io.save_or_print(_, _) { last is_safe_to_write returned true }
 
+  // The list comes with no poster, hint or warning.
+  claim if options.names {
+    io.save_or_print never called and io.print_error never called
+  }
+
   own_names = read_pantry(options.pantry, options.out)
   var book = Cookbook()
   if options.files.is_empty() { add_recipes(edit book, none, options.out) }

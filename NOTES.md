@@ -45,4 +45,5 @@
 - A pantry's name that has brackets only matches a whole item, so "1 tsp pepper (black)" is "pepper" even if the pantry has "pepper (black)".
 - A pantry's title with a colon outside brackets isn't one name. `-` and `~` are only special as titles, and a word may be both a filler and a name.
 - A pantry's ingredient that no recipe uses is in neither the list nor the heading's count.
+- There's one pantry. If `--pantry` is given twice, the last counts, as with any other option.
 - The list's counts have no thousands separator, and with no recipes it's empty.

@@ -344,3 +344,19 @@ test "an ingredient that's spelled three ways doesn't pair with itself" with sce
     expect poster.contains("2 recipes · 0 of 1 ingredient paired")
   })
 }
+
+const sample_recipes: [u8] = embed "../examples/as_written.txt"
+const sample_pantry: [u8] = embed "../examples/pantry.txt"
+
+test "the example in README.md prints what it shows" with scenarios {
+  with_tool(() => {
+    write_file("pantry.txt", sample_pantry)
+    expect run_command("--bare --pantry pantry.txt --names", input: sample_recipes) == listed([
+      "2 | egg | 2 large eggs, 1 egg",
+      "2 | tomato | 200 ml passata, 3 ripe tomatoes (cut small)",
+      "1 | 5 spice | 2 tsp 5 spice",
+      "1 | garlic | 3 cloves garlic",
+      "0 | - | minced, salt to taste",
+    ])
+  })
+}

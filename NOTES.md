@@ -1,12 +1,11 @@
 # Notes
 
 ## Open questions about the spec
-- **Should "pinches" and "bunches" be fillers?** A unit only takes an added "s", so they aren't, and `--bare` makes "2 pinches salt" into "pinches salt". A pantry's `~: pinches, bunches` mends that. The alternative is to let a unit take "es" too.
-- **Should a pantry name protect its plural from shortening?** Plurals are joined last, so with "pound cake" in the pantry, "2 pound cakes" is still "cakes", until the pantry names that too. The alternative is to try each partly shortened name as a plural.
+- **Should a grid that I chose be let off `--density`?** The ticket doesn't list a sparse grid among the requests that can't be met, but SPEC.md and rule 2 allow no such grid, and the poster's key says so too. So it's refused, and the message gives the `--density` that would allow it. That lowers the bar for the other grids as well. The alternative is to hold only the search's grids to the density.
 
 ## Rules that must always hold
 1. Every pairing that qualifies is on my poster, inside a grid or as a curve, and never both. No other pairing is.
-2. A grid is never less dense than I asked for.
+2. A grid is never less dense than I asked for, even one that I chose.
 3. An ingredient that I list twice in one recipe counts once, however many ways the recipe spells it.
 4. A curve meets the row or the column of its own ingredient, at both ends.
 5. Nothing is hidden: no grid or name covers another, and no curve runs through one.
@@ -16,10 +15,12 @@
 9. The list from `--names` shows every spelling in my recipes exactly once, and its ingredients and counts are those behind the poster.
 10. Reordering my recipes or my pantry's lines never changes my pairings.
 11. Without `--bare` or `--pantry`, no name is shortened, joined to another or left out.
+12. A grid that I chose has exactly the ingredients that I named. If it can't, there's no poster.
+13. Choosing grids never changes my pairings or their counts.
 
 ## Other rules
 - A grid has the same ingredients down and across, so a pairing fills its cell on both sides of the diagonal.
-- A dense group needn't become a grid. An ingredient is drawn once, so the search picks among groups that overlap, and it passes over one that's dense enough only as a whole, such as a ring of four (66%) at the default 60%. Their pairings are then curves.
+- A dense group needn't become a grid, unless it's chosen with `--grid`. An ingredient is drawn once, so the search picks among groups that overlap, and it passes over one that's dense enough only as a whole, such as a ring of four (66%) at the default 60%. Their pairings are then curves.
 - A grid has at least three ingredients. A cluster of two is drawn as a curve.
 - The search only keeps an ingredient in a cluster if it's paired with the density's share of the others, so grids are usually denser than was asked.
 - A threshold that's met exactly is met. The percentage in a grid's corner is rounded down.
@@ -39,6 +40,7 @@
 - The same input and options always give the same poster. Reordering the recipes may change the layout and the choice among equally good clusters.
 - Fillers are compared as names are, so case and invisible characters don't matter. One may end in any number of `.` or `。`.
 - The fractions in a number are Unicode's single characters, such as ½ and ⅜, and those typed with its fraction slash, as in 1⁄2. A unit is only joined after its number.
+- "pinches" and "bunches" are units of their own. No other unit takes "es", so "tines" stays.
 - "clove" is a filler if "garlic" is a word of the name once the asides are gone. A pantry's fillers aren't units, so they take no "s" and no number.
 - A plural goes wherever its singular does: on to that one's own singular, to its title in the pantry, or out.
 - A shortened name is drawn as it was first typed, and a joined plural as its singular was. A pantry's ingredient is drawn as the pantry first types it.
@@ -47,3 +49,8 @@
 - A pantry's ingredient that no recipe uses is in neither the list nor the heading's count.
 - There's one pantry. If `--pantry` is given twice, the last counts, as with any other option.
 - The list's counts have no thousands separator, and with no recipes it's empty.
+- A chosen grid only has to be dense enough as a whole. One of its ingredients may have all its pairings outside it, and at `--density 0` it may have no filled cell.
+- The search clusters the remaining ingredients by their pairings with each other, as if the chosen ones weren't there.
+- The order of the names in a `--grid` doesn't matter. The order of the `--grid` options may change the colors and the layout.
+- In a `--grid`, a colon or a `#` is a part of a name, and a line break is a space. A bracket that's left open is refused. So is the same grid given twice, since its names are in two grids.
+- The grids are checked after the recipes are read, so a bad line is reported first. Only one reason is given for a refusal, with no hint or warning.

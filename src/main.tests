@@ -330,6 +330,27 @@ test "--bare, --pantry and --names work together" with scenarios {
   })
 }
 
+test "pinches and bunches are units, and a pantry name doesn't protect its plural" with scenarios {
+  recipes = """
+    2 pinches of salt, 2 Bunches parsley, 2 pound cakes
+    a pinch of salt, parsley 3bunches, 1 pound cake
+
+    """
+  with_tool(() => {
+    write_file("pantry.txt", "pound cake\n")
+    expect run_command("--bare --pantry pantry.txt --names", input: recipes) == listed([
+      "2 | parsley | 2 bunches parsley, parsley 3bunches",
+      "2 | salt | 2 pinches of salt, a pinch of salt",
+      "1 | cakes | 2 pound cakes",
+      "1 | pound cake | 1 pound cake",
+    ])
+
+    write_file("pantry.txt", "pound cake: pound cakes\n")
+    expect run_command("--bare --pantry pantry.txt --names", input: "2 pound cakes")
+      == listed(["1 | pound cake | 2 pound cakes"])
+  })
+}
+
 test "an ingredient that's spelled three ways doesn't pair with itself" with scenarios {
   recipes =
     "Sauce: 2 tomatoes, diced, 200 ml passata, 1 tomato (green), a pinch of salt\nBrine: salt\n"

@@ -6,6 +6,7 @@ import ./pantry { Pantry }
 const units: Set<Text> = Set.of([
   "g", "grams", "kg", "ml", "l", "oz", "ounce", "lb", "pound", "tsp", "teaspoon", "tbsp",
   "tablespoon", "cup", "can", "tin", "slice", "sprig", "stalk", "handful", "pinch", "bunch",
+  "pinches", "bunches",
 ])
 
 const common_fillers: Set<Text> = Set.of([

@@ -12,7 +12,7 @@ test "an aside leaves a space, whatever its brackets and whatever is in it" {
 test "each number, unit and common word goes from both ends, and stays in the middle" {
   numbers = "2 1.5 1/2 2-3 2–3 ½ 1¼ ¾ ⅐ ⅓ ⅞ 1\u{2044}2 - ."
   unit_words = "g grams kg ml l oz ounce lb pound tsp teaspoon tbsp tablespoon cup can tin slice"
-    + " sprig stalk handful pinch bunch"
+    + " sprig stalk handful pinch bunch pinches bunches"
   others = "a an x of to or and for taste optional large medium small fresh freshly finely"
     + " chopped crushed diced grated melted minced peeled sliced"
   measures = unit_words.words().map(unit => "{unit} {unit}s 200{unit} 1½{unit}s").join(" ")
@@ -25,8 +25,7 @@ test "each number, unit and common word goes from both ends, and stays in the mi
 }
 
 test "words that only look like fillers stay" {
-  word =
-    each("gram", "s", "2s", "2%", "g200", "2x", "2large", "smalls", "cupss", "pinches", "²", "٢")
+  word = each("gram", "s", "2s", "2%", "g200", "2x", "2large", "smalls", "cupss", "tines", "²", "٢")
   expect short("{word} flour {word}") == "{word} flour {word}"
 }
 

@@ -13,7 +13,7 @@ sys.dont_write_bytecode = True
 import read_back
 
 UNITS = ("g grams kg ml l oz ounce lb pound tsp teaspoon tbsp tablespoon cup can tin slice sprig "
-         "stalk handful pinch bunch").split()
+         "stalk handful pinch bunch pinches bunches").split()
 COMMON = ("a an x of to or and for taste optional large medium small fresh freshly finely chopped "
           "crushed diced grated melted minced peeled sliced").split()
 NUMBER = "[0-9½¾⅓./–-]"

@@ -4,6 +4,7 @@
 // Each step raises the number of pairings inside clusters beyond what the density asks for, or
 // leaves that surplus alone and takes more pairings in. So the search ends, and by then each
 // ingredient is paired with the density's share of the rest of its cluster.
+import ./cookbook { Ingredient }
 import ./pairings { Pairing, Percent }
 
 type Search {
@@ -39,6 +40,24 @@ pub fn propose(pairings: [Pairing], ingredient_count: Size, density: Percent) ->
     has_moved = search.move_ingredients()
     if not has_merged and not has_moved { return renumber(search.cluster_of) }
   }
+}
+
+// The chosen groups are the first clusters, in order. The search only sees the other ingredients'
+// pairings with each other. The numbers may have gaps.
+pub fn propose_around(
+  chosen: [Set<Ingredient>],
+  pairings: [Pairing],
+  ingredient_count: Size,
+  density: Percent,
+) -> List<Int> {
+  var group_of = Map<Ingredient, Int>()
+  for number, group in chosen {
+    for ingredient in group { group_of[ingredient] = number }
+  }
+
+  rest = pairings.filter(each => not group_of.has(each.first) and not group_of.has(each.second))
+  proposed = propose(rest, ingredient_count, density)
+  List.filled_by(ingredient_count, each => group_of.get(each) else (chosen.size + proposed[each]))
 }
 
 // How much two paired ingredients keep the same company, up to 1. The lists are sorted.

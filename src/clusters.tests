@@ -28,3 +28,21 @@ test "each ingredient is paired with enough of its cluster" (network: Network, d
     expect 100 * links >= density * (cluster_of.count(other => other == cluster) - 1)
   }
 }
+
+test "with nothing chosen, the clusters are the search's own" (network: Network, density: Percent) {
+  pairings = network.pairings()
+  expect propose_around([], pairings, network.size, density)
+    == propose(pairings, network.size, density)
+}
+
+test "a chosen group takes in nothing else, however well that fits" {
+  cluster_of =
+    propose_around([Set.of([1, 3, 5])], all_paired([[0, 1, 2, 3, 4, 5]]), 6, each(0, 100))
+  expect cluster_of == [1, 0, 1, 0, 1, 0]
+}
+
+test "ingredients that only meet through a chosen one aren't clustered" {
+  pairings = all_paired([[0, 1, 2], [2, 3], [2, 4], [2, 5]])
+  cluster_of = propose_around([Set.of([0, 1, 2])], pairings, 6, 0)
+  expect cluster_of[..3] == [0, 0, 0] and Set.of(cluster_of).size == 4
+}

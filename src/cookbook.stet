@@ -179,6 +179,8 @@ fn visible_words(name: Str) -> List<Str> {
   words
 }
 
+pub fn Cookbook.find(self, name: Name) -> Ingredient? { @by_key.get(name.key) }
+
 fn Cookbook.find_or_add(edit self, name: Str) -> Ingredient {
   key = key_of(name)
   @by_key.get(key) else @add(Name { key, drawn: as_drawn(name) })

@@ -9,7 +9,7 @@ pub data Grid { rows: List<Ingredient>, cells: List<Pairing> }
 pub data Diagram { grids: List<Grid>, curves: List<Pairing> }
 
 // A grid of two would only be a bulky way to draw one curve.
-const min_grid_size = 3
+pub const min_grid_size = 3
 
 pub fn possible_pairings(size: Int) -> Int { size * (size - 1) / 2 }
 

@@ -1,0 +1,61 @@
+// The grids that a cook asks for with --grid, and the reasons that a request can't be met.
+import ./cookbook { Cookbook, Ingredient, Name }
+import ./diagram { min_grid_size, possible_pairings }
+import ./pairings { Pairing, Percent }
+
+pub type Refusal =
+  | open_bracket(request: Text)
+  | unknown(name: Text)
+  | unpaired(name: Text)
+  | in_two_grids(name: Text)
+  | too_small(names: Text)
+  | too_sparse(names: Text, filled: Int, possible: Int)
+
+pub fn Refusal.message(self) -> Text {
+  match self {
+    :open_bracket(request) => "a bracket is still open at the end of \"{request}\""
+    :unknown(name) => "\"{name}\" isn't one of your ingredients (--names lists them)"
+    :unpaired(name) =>
+      "\"{name}\" has no qualifying pairing, so try a lower --together or --overlap"
+    :in_two_grids(name) => "\"{name}\" can't be in two grids"
+    :too_small(names) => "\"{names}\" has fewer than three ingredients"
+    :too_sparse(names, filled, possible) => {
+      remedy = "so it needs a --density of {100 * filled / possible} or less"
+      "\"{names}\" has only {filled} of its {possible} possible pairings, {remedy}"
+    }
+  }
+}
+
+// The ingredients that one --grid names.
+pub fn look_up(request: Str, book: Cookbook) -> Set<Ingredient> {
+  listed = cookbook.listed_names(request) catch _ { fail Refusal.open_bracket(request) }
+  names = listed.map(typed => Name(typed))
+  Set.of(names.map(name => book.find(name) else fail Refusal.unknown(name.drawn)))
+}
+
+// Fails unless each group can be a grid.
+pub fn check(chosen: [Set<Ingredient>], names: [Text], pairings: [Pairing], density: Percent) {
+  var taken = Set<Ingredient>()
+  for group in chosen {
+    if group.size < min_grid_size { fail Refusal.too_small(names_of(group, names)) }
+
+    for ingredient in group {
+      if taken.has(ingredient) { fail Refusal.in_two_grids(names[ingredient]) }
+      if not pairings.any(each => each.first == ingredient or each.second == ingredient) {
+        fail Refusal.unpaired(names[ingredient])
+      }
+    }
+
+    filled = pairings.count(each => group.has(each.first) and group.has(each.second))
+    possible = possible_pairings(group.size)
+    if 100 * filled < density * possible {
+      fail Refusal.too_sparse(names_of(group, names), filled, possible)
+    }
+
+    taken.add_all(group)
+  }
+}
+
+fn names_of(group: Set<Ingredient>, names: [Text]) -> Text {
+  group.map(ingredient => copy names[ingredient]).join(", ")
+}

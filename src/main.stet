@@ -2,6 +2,7 @@
 import cli
 import io
 import system
+import ./choices { Refusal }
 import ./clusters
 import ./cookbook { BadLine, Cookbook, Spelling }
 import ./diagram { Diagram }
@@ -20,6 +21,7 @@ data Options {
   together: RecipeCount = 3,            // a pair has to share at least N recipes
   overlap: Percent = 20,                // and at least this part of the recipes that use either one
   density: Percent = 60,                // a grid has at least this part of its possible pairings
+  grids: List<Text>,                    // make one grid of these, such as "tomato, basil, garlic"
   title: Text = "What goes with what",  // the poster's heading
   bare: Bool,                           // drop amounts, asides and filler words from names
   pantry: cli.File?,                    // your own names, with lines such as "tomato: passata"
@@ -32,6 +34,7 @@ Options is cli.Cli {
   together as "-n --together N",
   overlap as "--overlap PERCENT",
   density as "-d --density PERCENT",
+  grids as "--grid NAMES",
   pantry as "--pantry FILE"
 }
 
@@ -108,11 +111,14 @@ fn draw(book: Cookbook, options: Options) -> Text {
   threshold = Threshold { together: options.together, overlap: options.overlap }
   found = pairings.find(book.recipes, book.names.size, threshold)
   proof pairings.each_is_found_once(found, book.recipes, threshold)
+
+  chosen = options.grids.map(request => choices.look_up(request, book))
+  choices.check(chosen, book.names, found, options.density)
   if found.is_empty() {
     io.print_error("pairing-blocks: no pair qualifies, so try a lower --together or --overlap")
   }
 
-  cluster_of = clusters.propose(found, book.names.size, options.density)
+  cluster_of = clusters.propose_around(chosen, found, book.names.size, options.density)
   diagram = Diagram(found, cluster_of, options.density)
   if diagram.curves.size > max_uncrowded_curves {
     crowded = "{diagram.curves.size.with_commas()} curves will be crowded and slow to draw"
@@ -182,7 +188,10 @@ fn run(options: Options) {
     return
   }
 
-  svg = draw(book, options)
+  svg = draw(book, options) catch Refusal(refusal) {
+    fail Failure { exit_code: bad_argument, message: "--grid: {refusal.message()}" }
+  }
+
   write_poster(svg, options.out) catch io.Error(e) { fail cannot_write(e) }
 }
 

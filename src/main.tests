@@ -381,3 +381,127 @@ test "the example in README.md prints what it shows" with scenarios {
     ])
   })
 }
+
+// The poster's grids, in order. Each is its names, sorted.
+fn grids_on(poster: Str) -> List<Text> {
+  cards = poster.split_text("<g class='grid'").list()
+  cards[1..].map(card => {
+    rows = card.lines().filter(line => line.contains("<text class='row'"))
+    rows.map(row => copy row.trim_suffix("</text>").cut_last('>').1 else "").sorted().join(", ")
+  })
+}
+
+fn saved_poster(arguments: Str, recipes: [u8]) -> Text {
+  expect run_command("{arguments} -o poster.svg", input: recipes) == CommandResult {}
+  read_file("poster.svg") else panic("the poster wasn't saved")
+}
+
+const ring = "basil, tomato\ntomato, garlic\ngarlic, olive oil\nolive oil, basil\ngarlic, ginger\n"
+
+test "--grid makes a grid that the search would pass over" with scenarios {
+  with_tool(() => {
+    expect grids_on(saved_poster("-n 1", ring)).is_empty()
+
+    poster = saved_poster("--grid 'Basil, tomato; garlic, olive oil., basil' -n 1", ring)
+    expect grids_on(poster) == ["basil, garlic, olive oil, tomato"]
+    expect poster.contains(">4 of 6</text>") and poster.contains("4 pairings in 1 grid · 1 curve<")
+    expect poster.contains("<title>garlic + ginger: 1 recipe</title></path>")
+    expect saved_poster("--grid 'olive oil, garlic, tomato, basil' -n 1", ring) == poster
+  })
+}
+
+test "two chosen grids can split a cluster, by the names that --names lists" with scenarios {
+  pancake = "Savoury pancake: 1 egg, 1 cup flour, milk, 200 ml passata, fresh basil, 2 cloves garlic, salt\n"
+  with_tool(() => {
+    write_file("pantry.txt", "tomato: passata\n-: salt\n")
+    grids = "--grid 'egg, flour, milk' --grid 'tomato, basil, garlic'"
+    poster = saved_poster("--bare --pantry pantry.txt {grids} -n 1", pancake)
+    expect grids_on(poster) == ["egg, flour, milk", "basil, garlic, tomato"]
+    expect poster.count(">3 of 3</text>") == 2
+    expect poster.contains("6 pairings in 2 grids · 9 curves")
+  })
+}
+
+test "the ingredients that aren't chosen are still clustered" with scenarios {
+  with_tool(() => {
+    poster = saved_poster("--grid 'b, d, f' -n 1", "a, b, c, d, e, f\nx, y, z\n")
+    expect grids_on(poster) == ["b, d, f", "a, c, e", "x, y, z"]
+  })
+}
+
+fn expect_refused(arguments: Str, recipes: Str, reason: Str) {
+  expect run_command("{arguments} -n 1 -o poster.svg", input: recipes)
+    == refusal(2, "--grid: {reason}")
+  expect read_file("poster.svg") is none
+}
+
+const sauce = "Sauce: basil, garlic, tomato, onion, oregano\n"
+
+test "a grid needs three ingredients, and can't share one" with scenarios {
+  with_tool(() => {
+    too_few = "has fewer than three ingredients"
+    expect_refused("--grid 'basil, BASIL, garlic'", sauce, "\"basil, garlic\" {too_few}")
+    expect_refused("--grid ''", sauce, "\"\" {too_few}")
+    expect_refused(
+      "--grid 'basil, garlic, tomato' --grid 'onion, oregano, tomato'",
+      sauce,
+      "\"tomato\" can't be in two grids",
+    )
+  })
+}
+
+test "a grid's names aren't shortened or looked up in the pantry" with scenarios {
+  name = each("2 eggs", "passata", "salt", "saffron")
+  with_tool(() => {
+    write_file("pantry.txt", "tomato: passata\n-: salt\nsaffron\n")
+    expect_refused(
+      "--bare --pantry pantry.txt --grid 'basil, garlic, onion, {name}'",
+      "Bake: basil, garlic, passata, onion, 2 eggs, salt\n",
+      "\"{name}\" isn't one of your ingredients (--names lists them)",
+    )
+
+    expect_refused(
+      "--bare --grid 'basil, garlic, tomato, onion, 2 eggs'",
+      "Bake: basil, garlic, tomato, onion, 2 eggs\n",
+      "\"2 eggs\" isn't one of your ingredients (--names lists them)",
+    )
+  })
+}
+
+test "an ingredient with no pairing can't be chosen, and that's the only message" with scenarios {
+  with_tool(() => {
+    reason = "\"saffron\" has no qualifying pairing, so try a lower --together or --overlap"
+    with_tea = sauce + "Tea: saffron\n"
+    expect_refused("--grid 'basil, garlic, tomato, onion, oregano, saffron'", with_tea, reason)
+    expect_refused("--grid 'saffron, mint, sage'", "saffron\nmint\nsage\n", reason)
+  })
+}
+
+test "a chosen grid has to meet the density, and is told which one it would meet" with scenarios {
+  with_tool(() => {
+    grid = "--grid 'basil, tomato, garlic, olive oil'"
+    sparse = "\"basil, tomato, garlic, olive oil\" has only 4 of its 6 possible pairings"
+    expect_refused("{grid} -d 67", ring, "{sparse}, so it needs a --density of 66 or less")
+    expect saved_poster("{grid} -d 66 -n 1", ring).contains(">4 of 6</text>")
+
+    empty = saved_poster("--grid 'tomato, olive oil, ginger' -d 0 -n 1", ring)
+    expect empty.contains(">0 of 3</text>") and empty.contains("0 pairings in 1 grid · 5 curves")
+  })
+}
+
+test "a refused grid prints no poster, and leaves the old one" with scenarios {
+  with_tool(() => {
+    before = saved_poster("-n 1", pesto)
+    expect run_command("pesto -n 1 --grid 'basil (torn, garlic' {each("", "-o poster.svg")}")
+      == refusal(2, "--grid: a bracket is still open at the end of \"basil (torn, garlic\"")
+    expect read_file("poster.svg") == before
+  })
+}
+
+test "--names ignores --grid" with scenarios {
+  request = each("basil, saffron", "basil (torn", "")
+  with_tool(() => {
+    expect run_command("--names --grid '{request}'", input: "garlic, basil\nbasil\n")
+      == listed(["2 | basil | basil", "1 | garlic | garlic"])
+  })
+}

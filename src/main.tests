@@ -367,6 +367,7 @@ test "an ingredient that's spelled three ways doesn't pair with itself" with sce
 }
 
 const sample_recipes: [u8] = embed "../examples/as_written.txt"
+const sample_cookbook: [u8] = embed "../examples/recipes.txt"
 const sample_pantry: [u8] = embed "../examples/pantry.txt"
 
 test "the example in README.md prints what it shows" with scenarios {
@@ -503,5 +504,12 @@ test "--names ignores --grid" with scenarios {
   with_tool(() => {
     expect run_command("--names --grid '{request}'", input: "garlic, basil\nbasil\n")
       == listed(["2 | basil | basil", "1 | garlic | garlic"])
+  })
+}
+
+test "olive oil joins the sample's grid of tomato, basil and garlic" with scenarios {
+  with_tool(() => {
+    poster = saved_poster("--grid 'tomato, basil, garlic, olive oil'", sample_cookbook)
+    expect grids_on(poster)[0] == "basil, garlic, olive oil, tomato"
   })
 }

@@ -200,16 +200,36 @@ def qualifying(recipes, together, overlap):
             if both >= together and 100 * both >= overlap * (uses[a] + uses[b] - both)]
 
 
-def check(recipes, together, overlap, density, typed=None, naming=()):
-    """Returns how many pairings were cells, and how many were curves. If the program is given
-    `typed` and the options in `naming`, then `recipes` is what it should make of them."""
+def can_be_met(grids, pairings, density):
+    pairs = {pair for pair, _ in pairings}
+    paired = {name for pair in pairs for name in pair}
+    named = [name for grid in grids for name in set(grid)]
+    possible = [list(itertools.combinations(sorted(set(grid)), 2)) for grid in grids]
+    return (all(len(set(grid)) >= 3 for grid in grids)
+            and len(named) == len(set(named))
+            and paired.issuperset(named)
+            and all(100 * len(pairs.intersection(each)) >= density * len(each) for each in possible))
+
+
+def check(recipes, together, overlap, density, typed=None, naming=(), grids=()):
+    """Returns how many pairings were cells, and how many were curves, or that `grids` were refused.
+    If the program is given `typed` and the options in `naming`, then `recipes` is what it should
+    make of them."""
     text = "".join(f"A dish: {', '.join(recipe)}\n" for recipe in typed or recipes)
     options = [f"--together={together}", f"--overlap={overlap}", f"--density={density}", *naming]
+    options += [f"--grid={', '.join(grid)}" for grid in grids]
     run = subprocess.run([os.environ["PROGRAM"], *options], input=text.encode(), capture_output=True)
+    expected = qualifying(recipes, together, overlap)
+    if not can_be_met(grids, expected, density):
+        assert (run.returncode, run.stdout) == (2, b""), options
+        assert only(run.stderr.splitlines()).startswith(b"pairing-blocks: --grid: "), run.stderr
+        return Counter(refused=1)
+
     assert run.returncode == 0, run.stderr
     page = xml.fromstring(run.stdout)
     figure = read_figure(page, density)
-    expected = qualifying(recipes, together, overlap)
+    for grid in grids:
+        assert set(grid) in [set(drawn.names) for drawn in figure.grids], options
     assert sorted(figure.cells + figure.curves) == sorted(expected), options
     assert sorted(figure.names) == sorted({name for pair, _ in expected for name in pair}), options
     check_heading(page, figure, recipes)
@@ -229,6 +249,25 @@ def made_up_recipes(rng, count, cuisines):
     return recipes
 
 
+def made_up_grid(rng, cuisines):
+    """It mostly keeps to one cuisine, and may repeat a name or have one that's in no recipe."""
+    first = 8 * rng.randrange(cuisines)
+    own = [f"item {first + n}" for n in rng.sample(range(8), rng.choice([2, 3, 3, 3, 4, 5]))]
+    return own + [f"item {rng.randrange(8 * cuisines + 1)}" for _ in range(rng.randrange(2))]
+
+
+def check_chosen_grids():
+    rng = random.Random(2)
+    refusals = []
+    for density in [0, 30, 50, 60, 75, 100] * 25:
+        cuisines = rng.randint(1, 3)
+        recipes = made_up_recipes(rng, rng.randint(5, 40), cuisines)
+        grids = [made_up_grid(rng, cuisines) for _ in range(rng.randint(1, cuisines))]
+        seen = check(recipes, rng.randint(1, 2), rng.choice([0, 15, 30]), density, grids=grids)
+        refusals.append(seen["refused"])
+    assert refusals.count(0) > 40 and refusals.count(1) > 40, Counter(refusals)
+
+
 def main():
     rng = random.Random(1)
     seen = Counter()
@@ -237,8 +276,11 @@ def main():
         seen += check(recipes, rng.randint(1, 3), rng.choice([0, 15, 30]), density)
     assert seen["cells"] > 200 and seen["curves"] > 200, seen
 
+    check_chosen_grids()
+
     odd_names = ["</text>", "m&m's", '"jam"', "豆腐", "crème", "🌶", "]]>", "w" * 300]
     check([odd_names, ["豆腐", "<svg>"]], 1, 0, 60)
+    assert check([odd_names], 1, 0, 60, grids=[odd_names[:4], odd_names[4:]])["cells"] == 12
     check([], 1, 0, 60)
 
     # A ring has 4 of its 6 pairings, which is rounded down to 66%.

@@ -20,7 +20,7 @@ pub fn Refusal.message(self) -> Text {
     :in_two_grids(name) => "\"{name}\" can't be in two grids"
     :too_small(names) => "\"{names}\" has fewer than three ingredients"
     :too_sparse(names, filled, possible) => {
-      remedy = "so it needs a --density of {100 * filled / possible} or less"
+      remedy = "so try --density {100 * filled / possible}"
       "\"{names}\" has only {filled} of its {possible} possible pairings, {remedy}"
     }
   }

@@ -482,7 +482,7 @@ test "a chosen grid has to meet the density, and is told which one it would meet
   with_tool(() => {
     grid = "--grid 'basil, tomato, garlic, olive oil'"
     sparse = "\"basil, tomato, garlic, olive oil\" has only 4 of its 6 possible pairings"
-    expect_refused("{grid} -d 67", ring, "{sparse}, so it needs a --density of 66 or less")
+    expect_refused("{grid} -d 67", ring, "{sparse}, so try --density 66")
     expect saved_poster("{grid} -d 66 -n 1", ring).contains(">4 of 6</text>")
 
     empty = saved_poster("--grid 'tomato, olive oil, ginger' -d 0 -n 1", ring)

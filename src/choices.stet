@@ -1,6 +1,6 @@
 // The grids that a cook asks for with --grid, and the reasons that a request can't be met.
 import ./cookbook { Cookbook, Ingredient, Name }
-import ./diagram { min_grid_size, possible_pairings }
+import ./diagram { is_dense_enough, min_grid_size, possible_pairings }
 import ./pairings { Pairing, Percent }
 
 pub type Refusal =
@@ -33,10 +33,34 @@ pub fn look_up(request: Str, book: Cookbook) -> Set<Ingredient> {
   Set.of(names.map(name => book.find(name) else fail Refusal.unknown(name.drawn)))
 }
 
+spec fn can_be_grid(group: Set<Ingredient>, pairings: [Pairing], density: Percent) -> Bool {
+  is_dense_enough(group, pairings, density) and group.size >= 3 and every ingredient in group {
+    any pairing in pairings { pairing.first == ingredient or pairing.second == ingredient }
+  }
+}
+
+pub spec fn share_no_ingredient(chosen: [Set<Ingredient>]) -> Bool {
+  every at, group in chosen {
+    every earlier in 0..at {
+      every ingredient in group { not chosen[earlier].has(ingredient) }
+    }
+  }
+}
+
 // Fails unless each group can be a grid.
 pub fn check(chosen: [Set<Ingredient>], names: [Text], pairings: [Pairing], density: Percent) {
+  claim succeeds
+    == (share_no_ingredient(chosen)
+      and every group in chosen { can_be_grid(group, pairings, density) })
+
   var taken = Set<Ingredient>()
-  for group in chosen {
+  for at, group in chosen {
+    invariant share_no_ingredient(chosen[..at])
+    invariant every earlier in 0..at { can_be_grid(chosen[earlier], pairings, density) }
+    invariant every each: Ingredient {
+      taken.has(each) == any earlier in 0..at { chosen[earlier].has(each) }
+    }
+
     if group.size < min_grid_size { fail Refusal.too_small(names_of(group, names)) }
 
     for ingredient in group {

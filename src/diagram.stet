@@ -40,6 +40,11 @@ pub spec fn Grid.is_filled_to(self, density: Percent) -> Bool {
   100 * 2 * @cells.size >= density * (@rows.size * @rows.size - @rows.size)
 }
 
+pub spec fn is_dense_enough(group: Set<Ingredient>, pairings: [Pairing], density: Percent) -> Bool {
+  inside = pairings.count(pairing => group.has(pairing.first) and group.has(pairing.second))
+  100 * 2 * inside >= density * (group.size * group.size - group.size)
+}
+
 // No ingredient has two rows, in one grid or in two.
 pub spec fn Diagram.repeats_no_row(self) -> Bool {
   every at, grid in @grids {

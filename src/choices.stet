@@ -28,6 +28,10 @@ pub fn Refusal.message(self) -> Text {
 
 // The ingredients that one --grid names.
 pub fn look_up(request: Str, book: Cookbook) -> Set<Ingredient> {
+  claim if succeeds {
+    every ingredient in result { ingredient < book.names.size }
+  }
+
   listed = cookbook.listed_names(request) catch _ { fail Refusal.open_bracket(request) }
   names = listed.map(typed => Name(typed))
   Set.of(names.map(name => book.find(name) else fail Refusal.unknown(name.drawn)))

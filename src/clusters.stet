@@ -4,7 +4,9 @@
 // Each step raises the number of pairings inside clusters beyond what the density asks for, or
 // leaves that surplus alone and takes more pairings in. So the search ends, and by then each
 // ingredient is paired with the density's share of the rest of its cluster.
+import ./choices { share_no_ingredient }
 import ./cookbook { Ingredient }
+import ./diagram { is_cluster }
 import ./pairings { Pairing, Percent }
 
 type Search {
@@ -16,6 +18,8 @@ type Search {
 
 // Returns a cluster number for each ingredient. They count up from 0 with no gaps.
 pub fn propose(pairings: [Pairing], ingredient_count: Size, density: Percent) -> List<Int> {
+  claim every cluster in result { cluster >= 0 }
+
   var partners = List.filled(ingredient_count, List<Int>())
   for pairing in pairings {
     partners[pairing.first].push(pairing.second)
@@ -50,9 +54,30 @@ pub fn propose_around(
   ingredient_count: Size,
   density: Percent,
 ) -> List<Int> {
+  proved require share_no_ingredient(chosen)
+  proved require every group in chosen {
+    every ingredient in group { ingredient < ingredient_count }
+  }
+
+  claim every number, group in chosen { is_cluster(group, result, number) }
+
   var group_of = Map<Ingredient, Int>()
   for number, group in chosen {
-    for ingredient in group { group_of[ingredient] = number }
+    invariant every each, at in group_of { 0 <= at < number and chosen[at].has(each) }
+    invariant every at in 0..number {
+      every each in chosen[at] { group_of.get(each) == at }
+    }
+
+    for ingredient in group {
+      invariant every each, at in group_of { 0 <= at <= number and chosen[at].has(each) }
+      invariant every at in 0..number {
+        every each in chosen[at] { group_of.get(each) == at }
+      }
+
+      invariant every each in group { _rest.has(each) or group_of.get(each) == number }
+
+      group_of[ingredient] = number
+    }
   }
 
   rest = pairings.filter(each => not group_of.has(each.first) and not group_of.has(each.second))
@@ -141,8 +166,12 @@ fn Search.move(edit self, ingredient: Int, cluster: Int) {
 }
 
 fn renumber(cluster_of: [Int]) -> List<Int> {
+  claim every cluster in result { cluster >= 0 }
+
   var numbers = Map<Int, Int>()
   for cluster in cluster_of {
+    invariant every _, number in numbers { number >= 0 }
+
     if not numbers.has(cluster) { numbers[cluster] = numbers.size }
   }
 

@@ -45,6 +45,35 @@ pub spec fn is_dense_enough(group: Set<Ingredient>, pairings: [Pairing], density
   100 * 2 * inside >= density * (group.size * group.size - group.size)
 }
 
+pub spec fn is_cluster(group: Set<Ingredient>, cluster_of: [Int], cluster: Int) -> Bool {
+  every each: Ingredient { group.has(each) == (cluster_of.get(each) == cluster) }
+}
+
+// One of the grids has these ingredients, and no others.
+pub spec fn Diagram.has_grid_of(self, group: Set<Ingredient>) -> Bool {
+  any grid in @grids {
+    every each: Ingredient { grid.rows.has(each) == group.has(each) }
+  }
+}
+
+// Each of the first `count` clusters is a grid, if it's large and dense enough.
+pub spec fn Diagram.misses_no_cluster(
+  self,
+  count: Int,
+  pairings: [Pairing],
+  cluster_of: [Int],
+  density: Percent,
+) -> Bool {
+  every cluster: Int, group: Set<Ingredient> {
+    if 0 <= cluster < count
+        and is_cluster(group, cluster_of, cluster)
+        and group.size >= 3
+        and is_dense_enough(group, pairings, density) {
+      @has_grid_of(group)
+    }
+  }
+}
+
 // No ingredient has two rows, in one grid or in two.
 pub spec fn Diagram.repeats_no_row(self) -> Bool {
   every at, grid in @grids {
@@ -65,6 +94,9 @@ pub fn Diagram.new(pairings: [Pairing], cluster_of: [Int], density: Percent) -> 
   claim every grid in result.grids { grid.is_filled_to(density) }
   claim every grid in result.grids { grid.rows.size >= 3 }
   claim result.repeats_no_row()
+  claim every count: Int {
+    result.misses_no_cluster(count, pairings, cluster_of, density)
+  }
 
   var diagram = Diagram { grids: [], curves: pairings }
   last_cluster = cluster_of.max() else return diagram
@@ -76,7 +108,23 @@ pub fn Diagram.new(pairings: [Pairing], cluster_of: [Int], density: Percent) -> 
       every ingredient in grid.rows { cluster_of.get(ingredient) is some(home) and home < cluster }
     }
 
+    invariant diagram.misses_no_cluster(cluster, pairings, cluster_of, density)
+    invariant every later: Int {
+      if later >= cluster {
+        diagram.curves.count(pairing => is_inside(pairing, cluster_of, later))
+          == pairings.count(pairing => is_inside(pairing, cluster_of, later))
+      }
+    }
+
     var rows = members_of[cluster]
+    prove every group: Set<Ingredient> {
+      if is_cluster(group, cluster_of, cluster) {
+        has_same_counts(group, rows, pairings, cluster_of, cluster)
+      }
+    } by {
+      same_counts(group, rows, pairings, cluster_of, cluster)
+    }
+
     if rows.size < min_grid_size { continue }
 
     cells = diagram.curves.filter(pairing => is_inside(pairing, cluster_of, cluster))
@@ -118,4 +166,31 @@ spec fn are_members(listed: [Ingredient], cluster_of: [Int], cluster: Int) -> Bo
 
 fn is_inside(pairing: Pairing, cluster_of: [Int], cluster: Int) -> Bool {
   cluster_of.get(pairing.first) == cluster and cluster_of.get(pairing.second) == cluster
+}
+
+spec fn has_same_counts(
+  group: Set<Ingredient>,
+  rows: [Ingredient],
+  pairings: [Pairing],
+  cluster_of: [Int],
+  cluster: Int,
+) -> Bool {
+  group.size == rows.size
+    and pairings.count(pairing => group.has(pairing.first) and group.has(pairing.second))
+      == pairings.count(pairing => is_inside(pairing, cluster_of, cluster))
+}
+
+proof fn same_counts(
+  group: Set<Ingredient>,
+  rows: [Ingredient],
+  pairings: [Pairing],
+  cluster_of: [Int],
+  cluster: Int,
+) {
+  require is_cluster(group, cluster_of, cluster), are_members(rows, cluster_of, cluster)
+
+  claim has_same_counts(group, rows, pairings, cluster_of, cluster)
+
+  pigeonhole(rows, each => each, group.keys())
+  pigeonhole(group.keys(), each => each, rows)
 }

@@ -108,6 +108,11 @@ fn draw(book: Cookbook, options: Options) -> Text {
   // Nobody waits in silence while more than 1,000 curves are placed and routed.
   claim before layout.best(parts) { parts.links.size <= 1000 or io.print_error called }
 
+  // Each --grid is on the poster, with just the ingredients that it names.
+  claim before poster.render(_, drawn, _) {
+    every request in options.grids { drawn.has_grid_of(choices.look_up(request, book)) }
+  }
+
   threshold = Threshold { together: options.together, overlap: options.overlap }
   found = pairings.find(book.recipes, book.names.size, threshold)
   proof pairings.each_is_found_once(found, book.recipes, threshold)
@@ -120,6 +125,10 @@ fn draw(book: Cookbook, options: Options) -> Text {
 
   cluster_of = clusters.propose_around(chosen, found, book.names.size, options.density)
   diagram = Diagram(found, cluster_of, options.density)
+  prove every group in chosen { diagram.has_grid_of(group) } by {
+    prove diagram.misses_no_cluster(chosen.size, found, cluster_of, options.density)
+  }
+
   if diagram.curves.size > max_uncrowded_curves {
     crowded = "{diagram.curves.size.with_commas()} curves will be crowded and slow to draw"
     io.print_error("pairing-blocks: {crowded}, so try a higher --together or --overlap")
@@ -164,7 +173,7 @@ fn run(options: Options) {
   // Nothing is written but the poster, and only if every input and the output were accepted.
   claim never uses files except [files.read, io.save_or_print]
   claim before io.save_or_print(_, _) { add_recipes never failed and refuse_if_output never failed }
-  claim before io.save_or_print(_, _) { read_pantry returned _ }
+  claim before io.save_or_print(_, _) { read_pantry returned _ and draw returned _ }
   claim before io.save_or_print(_, _) { last is_safe_to_write returned true }
 
   // The list comes with no poster, hint or warning.

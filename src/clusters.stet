@@ -63,11 +63,6 @@ pub fn propose_around(
 
   var group_of = Map<Ingredient, Int>()
   for number, group in chosen {
-    invariant every each, at in group_of { 0 <= at < number and chosen[at].has(each) }
-    invariant every at in 0..number {
-      every each in chosen[at] { group_of.get(each) == at }
-    }
-
     for ingredient in group {
       invariant every each, at in group_of { 0 <= at <= number and chosen[at].has(each) }
       invariant every at in 0..number {

@@ -22,3 +22,32 @@ None of these breaks a stated rule, but each could hurt a user. The worst is fir
 NOTES.md's question is still open: a chosen grid below `--density` is refused, so allowing it lowers the bar for every grid.
 
 The limits that the owner has already settled behave as README.md says: a late colon, `#1 chili`, a wrapped line, "2 pound cakes", and runs of broad letters. Two unlikely kinds of name can't be pasted from `--names` into `--grid`: one with a Greek question mark (U+037E), and one with a second dot (U+0307) on İ.
+
+## 2027-01-08, at b2c34d4 (the same code, looking where the first review didn't)
+**No bug found.**
+
+### What I tried
+- Every character of Unicode 14, apart from line breaks, opening brackets, colons and most private ones, in 13 places in a name: plain, and with `--bare` and a pantry. No name came out empty or was listed twice. With them in names and in `--title`, the SVG is still well formed.
+- The search, on 1,000 made-up sets of pairings. It found exactly the planted clusters in all 500 that had them, kept no weakly paired row, and left no triangle of tags. In 927 with a `--grid`, the order of its names changed nothing, and the other grids were those found without its ingredients.
+- Pointing at every cell and curve of five posters in Chromium, with up to 604 curves. Each can show its own count. I also looked at Hebrew and Arabic names.
+- About 40 odd command lines, such as `-`, empty values, `60%`, the largest `-n`, and an unquoted `--grid`.
+- Saving: 40 runs onto one poster at once, an interrupt, a limit on file size, recipes put at `--out` during the drawing, a dangling link, a named pipe, a private poster, and closed or full standard streams. No recipes or earlier poster were lost.
+- Collections with a few staples and many rare ingredients, of 300 to 200,000 recipes. With 80,000 curves the warning comes within a second, and with 2½ million in about a minute. I stopped those runs at the warning.
+
+### For the owner to decide
+These are in addition to the six above, which are still open, as is NOTES.md's question. None breaks a stated rule. The worst is first.
+
+7. **With `--bare`, one misspelling can take a whole plural, and lose its pairings.** The first three lines below pair tomato with basil. Add the fourth, and no pair qualifies, since every "tomatoes" now joins "tomatoe". That's README.md's order, "s" before "es". Naming `tomato` in the pantry doesn't help, but `tomato: tomatoe` does. Should a plural prefer the pantry's singular, or the commoner one?
+
+       Sauce: 3 tomatoes, basil
+       Sauce: 2 tomatoes, basil
+       Salad: 1 tomato, basil
+       Soup: 1 tomatoe, leek
+
+8. **The pantry is counted as recipes too, if a wildcard takes it in.** `tmp/main examples/*.txt --pantry examples/pantry.txt` says "97 recipes" where there are 93, and adds to the counts of tomato and 5 spice, with no warning. Should a file that's given as both be refused?
+9. **`--bare` joins pantry names that differ only in their brackets.** With `pepper (black), pepper (red)` in the pantry, "1 tsp pepper (black)" and "1 pepper (red)" are both "pepper". NOTES.md says so, but README.md says that a pantry's name is never shortened, and gives only the limit on plurals. Should it give this one too?
+10. **A mistyped `-:` makes an ingredient.** With the dash of a word processor, `–: salt, water` doesn't leave those out, but merges them into an ingredient called "–". Should other dashes count as `-`?
+11. **Curves can run along each other, well short of the warning.** On the sample with `-n 1 --overlap 0` (260 curves), those from tomato, basil and parmesan to eggplant share one track for most of their way, among others. On paper, it's hard to tell which end goes with which. README.md only says that curves may cross. Should it say this too?
+12. **One huge grid is slow, with no warning,** like the many grids of 4. With `--overlap 0 -d 0`, 40,000 made-up recipes took 76 s in silence, for a grid of 4,409 rows on a page 97,000 pixels wide.
+13. **Right-to-left text is set as if in an English line.** "2 ביצים" has its number at the wrong end, and so does a Hebrew title's question mark. Names of letters alone are right. Should each text take its own direction?
+14. **The key has no scale when the counts are 1,000 or more.** With 1,500 lines of `a, b, c` and 1,200 of `c, d`, its three sample cells have neither a number nor a tooltip. The grid's cells are blank too, as NOTES.md says, so a printed poster has no counts.

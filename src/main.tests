@@ -157,6 +157,63 @@ test "a file of recipes survives --out, whatever the command was given" (more: T
   })
 }
 
+const not_a_poster = "--out names a file that isn't a poster. If you don't need it, remove it first"
+
+fn expect_kept(contents: Str) {
+  write_file("logo.svg", contents)
+  expect run_command("-n 1 -o logo.svg", input: pesto) == refusal(2, not_a_poster)
+  expect read_file("logo.svg") == contents
+}
+
+fn expect_replaced(contents: Str) {
+  write_file("poster.svg", contents)
+  expect saved_poster("-n 1", pesto) == run_command("pesto -n 1").stdout
+}
+
+const logo = """
+  <svg xmlns='http://www.w3.org/2000/svg' width='40' height='40' viewBox='0 0 40 40'>
+  <title>Our logo</title>
+  <circle cx='20' cy='20' r='16'/>
+  </svg>
+
+  """
+
+test "a drawing that isn't a poster is kept" with scenarios {
+  with_tool(() => {
+    expect_kept(`<svg xmlns="http://www.w3.org/2000/svg"><circle r="4"/></svg>`)
+    expect_kept(logo)
+  })
+}
+
+// Users have posters like this one, so it stays as it is when the design changes.
+const earlier_poster = """
+  <svg xmlns='http://www.w3.org/2000/svg' width='892' height='438' viewBox='0 0 892 438' font-family='Helvetica, Arial, Liberation Sans, sans-serif' font-size='13' fill='#2e2925'>
+  <title>Last week</title>
+  <rect width='892' height='438' fill='#fdfaf3'/>
+  <text x='56' y='78' font-size='40'>Last week</text>
+  <text x='56' y='106' font-size='16' fill='#857b70'>1 recipe · 0 of 2 ingredients paired · 0 pairings in 0 grids · 0 curves</text>
+  <path d='M56 124h780M56 298h780' stroke='#857b70' stroke-opacity='0.4'/>
+  <g class='figure' transform='translate(446 150)'>
+  <text y='66' font-size='20' text-anchor='middle'>No two ingredients appear together often enough.</text>
+  </g>
+  <g class='key' transform='translate(56 318)'>
+  <rect x='1' y='1' width='20' height='20' rx='3' fill='#b8392a' fill-opacity='1.00'/><text x='11' y='15' font-size='10' text-anchor='middle' fill='white'>3</text>
+  <text x='32' y='15'>A filled cell pairs its row with its column.</text>
+  <path d='M360 18C385 18 385 4 410 4' fill='none' stroke='#b8392a' stroke-opacity='0.75' stroke-width='4.4'/>
+  <text x='422' y='15'>A curve pairs the rows, columns or names at its ends.</text>
+  <g fill='#857b70'>
+  <text y='48'>Two ingredients are paired if they share at least 3 recipes, and at least 20% of the recipes that use either one.</text>
+  <text y='68'>Darker cells and wider curves mean more recipes. Each grid has at least 60% of its possible pairings, as its corner shows.</text>
+  </g>
+  </g>
+  </svg>
+
+  """
+
+test "a poster that an earlier version saved is replaced" with scenarios {
+  with_tool(() => expect_replaced(earlier_poster))
+}
+
 test "numbers that are out of range are refused" with scenarios {
   with_tool(() => {
     result = run_command(each("-d 101", "-d 0.6", "-d -1", "--overlap 101", "-n 0"))

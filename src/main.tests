@@ -214,6 +214,48 @@ test "a poster that an earlier version saved is replaced" with scenarios {
   with_tool(() => expect_replaced(earlier_poster))
 }
 
+// The first seven are an earlier poster's, in order.
+const svg_attributes: List<Text> = [
+  "xmlns='http://www.w3.org/2000/svg'",
+  "width='892'",
+  "height='438'",
+  "viewBox='0 0 892 438'",
+  "font-family='Helvetica, Arial, Liberation Sans, sans-serif'",
+  "font-size='13'",
+  "fill='#2e2925'",
+  "font-family='Helvetica'",
+  "font-size='14'",
+  "fill='#2e2926'",
+  "width='100%'",
+  "id='logo'",
+  "",
+]
+
+type Position = Int where 0 <= it < 7
+type Attribute = Int where 0 <= it < 13
+
+test "a drawing is kept, however much it shares with a poster" (
+  changes: List<(Position, Attribute)>,
+  shapes: Text,
+) with scenarios {
+  var attributes = copy svg_attributes[..7]
+  for (at, other) in changes { attributes[at] = svg_attributes[other] }
+  if attributes == svg_attributes[..7] { attributes.push("id='logo'") }
+
+  // It may even have a poster inside it.
+  body = each(shapes[..], earlier_poster)
+  with_tool(() => expect_kept("<svg {attributes.join(" ")}>\n{body}</svg>\n"))
+}
+
+test "every poster that the command makes is replaced" (recipes: Text, title_size: u8)
+    with scenarios {
+  with_tool(() => {
+    // This is empty if there's a bad line.
+    made = run_command("-n 1 --title='{"é".repeat(title_size)}'", input: recipes).stdout
+    expect_replaced(made)
+  })
+}
+
 test "numbers that are out of range are refused" with scenarios {
   with_tool(() => {
     result = run_command(each("-d 101", "-d 0.6", "-d -1", "--overlap 101", "-n 0"))

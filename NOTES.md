@@ -9,7 +9,7 @@
 3. An ingredient that I list twice in one recipe counts once, however many ways the recipe spells it.
 4. A curve meets the row or the column of its own ingredient, at both ends.
 5. Nothing is hidden: no grid or name covers another, and no curve runs through one.
-6. Saving a poster never replaces a file of recipes or a pantry that I gave the command.
+6. Saving only ever replaces an empty file or an earlier poster, and never an input or a pantry.
 7. Every ingredient that I list after a title is counted whole and once, or else the line is refused. That gives way only to `--bare`, `--pantry` and the limits in README.md.
 8. My pairings are the same whichever of README.md's commas, colons, brackets and apostrophes I type, with or without closing full stops.
 9. The list from `--names` shows every spelling in my recipes exactly once, and its ingredients and counts are those behind the poster.

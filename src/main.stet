@@ -149,7 +149,8 @@ fn is_safe_to_write(out: cli.File?) -> Bool {
   target = io.stat(named.path()) else return true
   if is_printed or target.kind != :file or target.size == 0 { return true }
 
-  io.open(named.path()).read_exact(0, poster.opening.size) == poster.opening.bytes
+  start = io.open(named.path()).reader(max_bytes: poster.max_opening_bytes).read_all()
+  poster.has_opening_tag(start.utf8_lossy())
 }
 
 fn write_poster(svg: Str, out: cli.File?) {

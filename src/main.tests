@@ -346,7 +346,7 @@ test "a pantry that can't be used is named" with scenarios {
 }
 
 test "saving never replaces the pantry, even if it's empty or begins like a poster" with scenarios {
-  contents = each("-: salt\n", "", "<svg >: egg\n")
+  contents = each("-: salt\n", "", "<svg >: egg\n", earlier_poster.cut('\n').0)
   with_tool(() => {
     write_file("mine", contents)
     expect run_command("pesto -n 1 --pantry mine -o ./mine")

@@ -12,9 +12,6 @@ import ./pairings { Pairing, Percent, Threshold }
 // The choices that the poster tells its reader about.
 pub data Caption { title: Str, threshold: Threshold, density: Percent }
 
-// How every poster begins.
-pub const opening = "<svg "
-
 const margin = 56
 const title_size = 40
 const summary_size = 16
@@ -83,6 +80,18 @@ pub fn render(book: Cookbook, diagram: Diagram, caption: Caption) -> Text {
 
     """
   page.xml()
+}
+
+// This is more than the opening tag of any poster needs.
+pub const max_opening_bytes = 512
+
+// Every poster has had this opening tag, with its own size. It's spelled out, since posters that
+// are already saved don't change with the design.
+pub fn has_opening_tag(contents: Str) -> Bool {
+  [_, _, _, width, _, height, ..] = contents.split('\'').list() else return false
+  contents.starts_with(
+    "<svg xmlns='http://www.w3.org/2000/svg' width='{width}' height='{height}' viewBox='0 0 {width} {height}' font-family='Helvetica, Arial, Liberation Sans, sans-serif' font-size='13' fill='#2e2925'>"
+  )
 }
 
 fn draw_figure(diagram: Diagram, parts: Parts, laid_out: Layout, pen: Pen) -> Figure {

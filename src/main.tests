@@ -355,6 +355,15 @@ test "saving never replaces the pantry, even if it's empty or begins like a post
   })
 }
 
+test "a pantry that's also given as recipes is refused" with scenarios {
+  with_tool(() => {
+    write_file("ours.txt", "tomato: passata\n")
+    expect run_command("pesto ./ours.txt --pantry ours.txt {each("--names", "", "-o poster.svg")}")
+      == refusal(2, "the pantry ours.txt is also given as recipes (./ours.txt)")
+    expect read_file("poster.svg") is none
+  })
+}
+
 test "--bare drops amounts, asides and fillers" with scenarios {
   recipes = """
     Sauce: 2 Tbsp. olive oil, 3 large cloves of garlic, minced, 1 (28 oz) can crushed tomatoes, salt to taste

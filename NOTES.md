@@ -48,6 +48,7 @@
 - A pantry's title with a colon outside brackets isn't one name. `-` and `~` are only special as titles, and a word may be both a filler and a name.
 - A pantry's ingredient that no recipe uses is in neither the list nor the heading's count.
 - There's one pantry. If `--pantry` is given twice, the last counts, as with any other option.
+- A file that's both recipes and a pantry is refused before any input is read, so that comes before a bad line. Only regular files are compared, and standard input only if the recipes come from it.
 - The list's counts have no thousands separator, and with no recipes it's empty.
 - A chosen grid only has to be dense enough as a whole. One of its ingredients may have all its pairings outside it, and at `--density 0` it may have no filled cell.
 - The search clusters the remaining ingredients by their pairings with each other, as if the chosen ones weren't there.

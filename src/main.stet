@@ -38,6 +38,11 @@ Options is cli.Cli {
   pantry as "--pantry FILE"
 }
 
+// Here, none stands for standard input.
+fn Options.recipe_files(self) -> List<cli.File?> {
+  if @files.is_empty() { [none] } else { @files.map(file => some(file)) }
+}
+
 type Failure { exit_code: u8, message: Text }
 
 const bad_line = 1
@@ -80,9 +85,28 @@ fn cannot_read(cause: io.Error) -> Failure {
   Failure { exit_code: bad_argument, message: "{cause}" }
 }
 
+fn name_of(file: cli.File?) -> Str {
+  if file is some(named) { named.text() } else { "standard input" }
+}
+
 fn refused_line(file: cli.File?, number: Int, message: Str) -> Failure {
-  source = if file is some(named) { named.text() } else { "standard input" }
-  Failure { exit_code: bad_line, message: "{source}, line {number}: {message}" }
+  Failure { exit_code: bad_line, message: "{name_of(file)}, line {number}: {message}" }
+}
+
+// This is none for an input that can't be reached, which is reported when it's read.
+fn look_at(file: cli.File?) -> io.Stat? {
+  io.stat(file?.path() else "/dev/stdin") catch _ { none }
+}
+
+fn refuse_if_pantry(recipes: cli.File?, pantry_file: cli.File?) {
+  named = pantry_file else return
+  (some(source), some(own)) = (look_at(recipes), look_at(named)) else return
+  if source.kind == :file and source.is_same_file(own) {
+    fail Failure {
+      exit_code: bad_argument,
+      message: "the pantry {named.text()} is also given as recipes ({name_of(recipes)})",
+    }
+  }
 }
 
 fn add_recipes(edit book: Cookbook, file: cli.File?, out: cli.File?) {
@@ -182,10 +206,12 @@ fn run(options: Options) {
     io.save_or_print never called and io.print_error never called
   }
 
+  recipe_files = options.recipe_files()
+  for file in recipe_files { refuse_if_pantry(file, options.pantry) }
+
   own_names = read_pantry(options.pantry, options.out)
   var book = Cookbook()
-  if options.files.is_empty() { add_recipes(edit book, none, options.out) }
-  for file in options.files { add_recipes(edit book, file, options.out) }
+  for file in recipe_files { add_recipes(edit book, file, options.out) }
 
   // A plain poster has no use for renaming, which is another pass through the recipes.
   var spellings = List<Spelling>()

@@ -364,6 +364,48 @@ test "a pantry that's also given as recipes is refused" with scenarios {
   })
 }
 
+test "pantries add up, and one may be given twice" with scenarios {
+  recipes = """
+    Sauce: 200 ml passata, salt, basil
+    Salad: 6 ripe cherry tomatoes, 1 tomato, fresh basil
+    Soup: 2 ripe tomatoes, leek
+
+    """
+  with_tool(() => {
+    write_file("a.txt", "tomato: passata\n~: ripe")
+    write_file("b.txt", "-: salt\ntomato: cherry tomatoes\n")
+    pantries = "--pantry a.txt --pantry b.txt --pantry a.txt"
+    expect run_command("--bare {pantries} --names", input: recipes) == listed([
+      "3 | tomato | 200 ml passata, 6 ripe cherry tomatoes, 1 tomato, 2 ripe tomatoes",
+      "2 | basil | basil, fresh basil",
+      "1 | leek | leek",
+      "0 | - | salt",
+    ])
+  })
+}
+
+test "a clash between pantries is a bad line of the later one" with scenarios {
+  with_tool(() => {
+    write_file("a.txt", "# shared\n-: water\ntomato: passata\n")
+    write_file("b.txt", "-: salt\nsauce: passata\n")
+    expect run_command("--pantry a.txt --pantry b.txt --names", input: pesto)
+      == refusal(1, "b.txt, line 2: \"passata\" already counts as \"tomato\"")
+  })
+}
+
+test "no pantry is replaced or read as recipes, wherever it stands" with scenarios {
+  pantries = each("--pantry a.txt --pantry b.txt", "--pantry b.txt --pantry a.txt")
+  with_tool(() => {
+    write_file("a.txt", "")
+    write_file("b.txt", "-: salt\n")
+    expect run_command("{pantries} -n 1 -o a.txt", input: pesto)
+      == refusal(2, "the poster would replace the pantry in a.txt")
+    expect read_file("a.txt") == ""
+    expect run_command("{pantries} pesto b.txt")
+      == refusal(2, "the pantry b.txt is also given as recipes (b.txt)")
+  })
+}
+
 test "--bare drops amounts, asides and fillers" with scenarios {
   recipes = """
     Sauce: 2 Tbsp. olive oil, 3 large cloves of garlic, minced, 1 (28 oz) can crushed tomatoes, salt to taste

@@ -406,6 +406,37 @@ test "no pantry is replaced or read as recipes, wherever it stands" with scenari
   })
 }
 
+// Some of these clash, and some only differ in how a name is typed.
+const pantry_lines: List<Text> = [
+  "za’atar: zatar", "Za'atar: thyme", "thyme", "-: salt", "-: zatar", "~: ripe", "egg: ova",
+  "# ours",
+]
+
+type PantryLine = Int where 0 <= it < 8
+
+test "pantries are read as if their lines were in one" (files: List<List<PantryLine>>)
+    with scenarios {
+  recipes = "1 tsp zatar, thyme, salt, 2 ripe eggs, ova\n"
+  with_tool(() => {
+    var pantries = "", joined = "", places = List<Text>()
+    for number, lines in files {
+      contents = lines.map(line => "{pantry_lines[line]}\n").join("")
+      write_file("part{number}", contents)
+      pantries.add(" --pantry part{number}")
+      joined.add(contents)
+      for at in 0..lines.size { places.push("part{number}, line {at + 1}:") }
+    }
+
+    write_file("joined", joined)
+    var expected = run_command("--bare --names --pantry joined", input: recipes)
+    for at, place in places {
+      expected.stderr = expected.stderr.replace("joined, line {at + 1}:", place)
+    }
+
+    expect run_command("--bare --names{pantries}", input: recipes) == expected
+  })
+}
+
 test "--bare drops amounts, asides and fillers" with scenarios {
   recipes = """
     Sauce: 2 Tbsp. olive oil, 3 large cloves of garlic, minced, 1 (28 oz) can crushed tomatoes, salt to taste

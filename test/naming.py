@@ -1,6 +1,7 @@
 #!/usr/bin/env python3
 """Compares the built program's --bare, --pantry and --names with a slow model of their rules, on
-made-up recipes. The list and the poster both have to agree with it, in any order of lines."""
+made-up recipes. The list and the poster both have to agree with it, in any order of lines,
+and however the pantry is split into files."""
 import os
 import random
 import re
@@ -115,19 +116,27 @@ def made_up_pantry(rng, items):
     return [(title, names) for title, names in lines if names]
 
 
-def check(recipes, pantry, is_bare, with_poster):
+def split_up(rng, pantry):
+    """Some of the parts may be empty, and one may come twice."""
+    cuts = sorted(rng.choices(range(len(pantry) + 1), k=rng.randint(1, 3)))
+    parts = [pantry[start:end] for start, end in zip([0, *cuts], [*cuts, None])]
+    return parts + rng.sample(parts, rng.randrange(2))
+
+
+def check(recipes, pantries, is_bare, with_poster):
     """Returns what each spelling counts as."""
     naming = ["--bare"] if is_bare else []
-    if pantry:
-        lines = [f"{title + ': ' if title else ''}{', '.join(names)}\n" for title, names in pantry]
-        Path("pantry").write_text("".join(lines), encoding="utf-8")
-        naming += ["--pantry", "pantry"]
+    for part in pantries:
+        lines = [f"{title + ': ' if title else ''}{', '.join(names)}" for title, names in part]
+        file = f"pantry{pantries.index(part)}"
+        Path(file).write_text("\n".join(lines), encoding="utf-8")
+        naming += ["--pantry", file]
 
-    model = Model(recipes, pantry, is_bare)
+    model = Model(recipes, [line for part in pantries for line in part], is_bare)
     text = "".join(f"A dish: {', '.join(recipe)}\n" for recipe in recipes)
     command = [os.environ["PROGRAM"], "--names", *naming]
     run = subprocess.run(command, input=text, capture_output=True, encoding="utf-8")
-    assert (run.returncode, run.stdout, run.stderr) == (0, model.listed(), ""), (text, pantry, run)
+    assert (run.returncode, run.stdout, run.stderr) == (0, model.listed(), ""), (text, pantries, run)
     if with_poster:
         read_back.check(model.recipes, 2, 10, 60, typed=recipes, naming=naming)
     return model.meaning
@@ -140,10 +149,10 @@ def main():
         recipes = [rng.choices(items, k=rng.randint(1, 5)) for _ in range(rng.randint(1, 30))]
         pantry = made_up_pantry(rng, items) if rng.random() < 0.8 else []
         is_bare, with_poster = rng.random() < 0.8, number % 10 == 0
-        meaning = check(recipes, pantry, is_bare, with_poster)
+        meaning = check(recipes, [pantry] if pantry else [], is_bare, with_poster)
         rng.shuffle(recipes)
         rng.shuffle(pantry)
-        assert check(recipes, pantry, is_bare, with_poster) == meaning
+        assert check(recipes, split_up(rng, pantry), is_bare, with_poster) == meaning
 
 
 if __name__ == "__main__":

@@ -17,6 +17,7 @@
 11. Without `--bare` or `--pantry`, no name is shortened, joined to another or left out.
 12. A grid that I chose has exactly the ingredients that I named. If it can't, there's no poster.
 13. Choosing grids never changes my pairings or their counts.
+14. Splitting my pantry into several, in any order, never changes my pairings.
 
 ## Other rules
 - A grid has the same ingredients down and across, so a pairing fills its cell on both sides of the diagonal.
@@ -47,7 +48,7 @@
 - A pantry's name that has brackets only matches a whole item, so "1 tsp pepper (black)" is "pepper" even if the pantry has "pepper (black)".
 - A pantry's title with a colon outside brackets isn't one name. `-` and `~` are only special as titles, and a word may be both a filler and a name.
 - A pantry's ingredient that no recipe uses is in neither the list nor the heading's count.
-- There's one pantry. If `--pantry` is given twice, the last counts, as with any other option.
+- `--pantry` and `--grid` add up. If any other option is given twice, the last counts.
 - A file that's both recipes and a pantry is refused before any input is read, so that comes before a bad line. Only regular files are compared, and standard input only if the recipes come from it.
 - The list's counts have no thousands separator, and with no recipes it's empty.
 - A chosen grid only has to be dense enough as a whole. One of its ingredients may have all its pairings outside it, and at `--density 0` it may have no filled cell.

@@ -24,7 +24,7 @@ data Options {
   grids: List<Text>,                    // make one grid of these, such as "tomato, basil, garlic"
   title: Text = "What goes with what",  // the poster's heading
   bare: Bool,                           // drop amounts, asides and filler words from names
-  pantry: cli.File?,                    // your own names, with lines such as "tomato: passata"
+  pantries: List<cli.File>,             // your own names, with lines such as "tomato: passata"
   names: Bool,                          // list the ingredients and their spellings instead
 } where not (names and out is not none), "--names prints its list, so it can't be used with --out"
 
@@ -35,7 +35,7 @@ Options is cli.Cli {
   overlap as "--overlap PERCENT",
   density as "-d --density PERCENT",
   grids as "--grid NAMES",
-  pantry as "--pantry FILE"
+  pantries as "--pantry FILE"
 }
 
 // Here, none stands for standard input.
@@ -98,13 +98,17 @@ fn look_at(file: cli.File?) -> io.Stat? {
   io.stat(file?.path() else "/dev/stdin") catch _ { none }
 }
 
-fn refuse_if_pantry(recipes: cli.File?, pantry_file: cli.File?) {
-  named = pantry_file else return
-  (some(source), some(own)) = (look_at(recipes), look_at(named)) else return
-  if source.kind == :file and source.is_same_file(own) {
-    fail Failure {
-      exit_code: bad_argument,
-      message: "the pantry {named.text()} is also given as recipes ({name_of(recipes)})",
+fn refuse_pantry_as_recipes(recipe_files: [cli.File?], pantries: [cli.File]) {
+  sources = recipe_files.filter_map(file => (copy file, try look_at(file)))
+  for named in pantries {
+    own = look_at(named) else continue
+    for (file, source) in sources {
+      if source.kind == :file and source.is_same_file(own) {
+        fail Failure {
+          exit_code: bad_argument,
+          message: "the pantry {named.text()} is also given as recipes ({name_of(file)})",
+        }
+      }
     }
   }
 }
@@ -116,16 +120,25 @@ fn add_recipes(edit book: Cookbook, file: cli.File?, out: cli.File?) {
   }
 }
 
-fn read_pantry(file: cli.File?, out: cli.File?) -> Pantry {
-  if file is none { return Pantry() }
+fn read_pantries(files: [cli.File], out: cli.File?) -> Pantry {
+  var own_names = Pantry(), seen = List<io.Stat>()
+  for file in files {
+    // Reading one again would add nothing, and a named pipe would wait for ever.
+    if look_at(file) is some(source) {
+      if seen.any(earlier => earlier.is_same_file(source)) { continue }
+      seen.push(source)
+    }
 
-  contents = read_input(file, "pantry", out) catch io.Error(e) { fail cannot_read(e) }
-  Pantry.read(contents) catch e {
-    fail match e {
-      BadLine(bad) => refused_line(file, bad.number, bad.problem.message)
-      BadEntry(bad) => refused_line(file, bad.number, bad.problem.message())
+    contents = read_input(file, "pantry", out) catch io.Error(e) { fail cannot_read(e) }
+    own_names.read(contents) catch e {
+      fail match e {
+        BadLine(bad) => refused_line(file, bad.number, bad.problem.message)
+        BadEntry(bad) => refused_line(file, bad.number, bad.problem.message())
+      }
     }
   }
+
+  own_names
 }
 
 fn draw(book: Cookbook, options: Options) -> Text {
@@ -198,7 +211,7 @@ fn run(options: Options) {
   // Nothing is written but the poster, and only if every input and the output were accepted.
   claim never uses files except [files.read, io.save_or_print]
   claim before io.save_or_print(_, _) { add_recipes never failed and refuse_if_output never failed }
-  claim before io.save_or_print(_, _) { read_pantry returned _ and draw returned _ }
+  claim before io.save_or_print(_, _) { read_pantries returned _ and draw returned _ }
   claim before io.save_or_print(_, _) { last is_safe_to_write returned true }
 
   // The list comes with no poster, hint or warning.
@@ -207,15 +220,15 @@ fn run(options: Options) {
   }
 
   recipe_files = options.recipe_files()
-  for file in recipe_files { refuse_if_pantry(file, options.pantry) }
+  refuse_pantry_as_recipes(recipe_files, options.pantries)
 
-  own_names = read_pantry(options.pantry, options.out)
+  own_names = read_pantries(options.pantries, options.out)
   var book = Cookbook()
   for file in recipe_files { add_recipes(edit book, file, options.out) }
 
   // A plain poster has no use for renaming, which is another pass through the recipes.
   var spellings = List<Spelling>()
-  if options.bare or options.pantry is not none or options.names {
+  if options.bare or not options.pantries.is_empty() or options.names {
     spellings = book.rename(naming.meanings(book.keyed_names(), own_names, options.bare))
   }
 

@@ -1,4 +1,4 @@
-// A cook's own names, from the file that --pantry gives.
+// A cook's own names, from the files that --pantry gives.
 import ./cookbook { Line, Meaning, Name }
 
 // Names and fillers are held as their keys. `word_counts` has the length of each name, in words.
@@ -23,13 +23,11 @@ pub fn Problem.message(self) -> Text {
 
 pub fn Pantry.new() -> Pantry { Pantry {} }
 
-pub fn Pantry.read(contents: [u8]) -> Pantry {
-  var pantry = Pantry()
+// Adds the lines of one file.
+pub fn Pantry.read(edit self, contents: [u8]) {
   cookbook.each_line(contents, line => {
-    pantry.add_line(line) catch problem { fail BadEntry { number: line.number, problem } }
+    @add_line(line) catch problem { fail BadEntry { number: line.number, problem } }
   })
-
-  pantry
 }
 
 fn Pantry.add_line(edit self, line: Line) {

@@ -1,8 +1,9 @@
 import ./cookbook { BadLine }
+import ./samples { pantry_of }
 
 // Each name's key, and how its ingredient is drawn.
 fn entries(contents: Str) -> List<Text> {
-  Pantry.read(contents).meanings.map((key, meaning) => match meaning {
+  pantry_of(contents).meanings.map((key, meaning) => match meaning {
     :counted(name) => "{key}={name.drawn}"
     :left_out => "-{key}"
   })
@@ -12,7 +13,7 @@ test "each kind of line is read, and lines add up" {
   text = "Tomato: passata\n5 spice, 7 up\n-: salt\n~: Ripe\ntomato: purée\n-: water\n~: el."
   expect entries(text).join(", ")
     == "tomato=tomato, passata=tomato, 5 spice=5 spice, 7 up=7 up, -salt, purée=tomato, -water"
-  expect Pantry.read(text).fillers == Set.of(["ripe", "el"])
+  expect pantry_of(text).fillers == Set.of(["ripe", "el"])
 }
 
 test "a pantry is read like recipes" {

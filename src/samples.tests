@@ -1,9 +1,10 @@
-// Networks of pairings, for the tests of several modules.
+// Networks of pairings and pantries, for the tests of several modules.
 import random
 import ./blocks { Parts }
 import ./clusters
 import ./diagram { Diagram }
 import ./pairings { Pairing, Percent }
+import ./pantry { Pantry }
 
 pub type IngredientCount = Int where 0 <= it <= 14
 
@@ -39,4 +40,10 @@ pub fn Network.parts(self, density: Percent) -> Parts {
   found = @pairings()
   names = List.filled_by(@size, each => "name{"x".repeat(each)}")
   Parts(Diagram(found, clusters.propose(found, @size, density), density), names)
+}
+
+pub fn pantry_of(contents: Str) -> Pantry {
+  var own_names = Pantry()
+  own_names.read(contents)
+  own_names
 }

@@ -1,6 +1,8 @@
+import ./samples { pantry_of }
+
 // The name that's drawn, or "" if the item is left out.
 fn short(typed: Str, pantry_text: Str = "") -> Text {
-  shortened(Name(typed), Pantry.read(pantry_text))?.drawn else ""
+  shortened(Name(typed), pantry_of(pantry_text))?.drawn else ""
 }
 
 test "an aside leaves a space, whatever its brackets and whatever is in it" {

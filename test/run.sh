@@ -101,6 +101,12 @@ cat in | expect_exit 0 "$PROGRAM" --pantry /dev/stdin in
 expect_exit 0 "$PROGRAM" --pantry in other < in
 expect_exit 0 "$PROGRAM" --pantry /dev/null < /dev/null
 
+# Even a pantry that can only be read once may be given twice.
+mkfifo once
+timeout 30 sh -c 'echo "c: a" > once' &
+expect_exit 0 timeout 30 "$PROGRAM" in --pantry=once --pantry ./once
+expect_text out 'c + b: 3 recipes'
+
 # An empty file or an earlier poster is replaced, even through a link.
 : > poster.svg
 ln -s poster.svg latest

@@ -271,6 +271,16 @@ test "one very common pair doesn't leave the other cells pale" with scenarios {
   })
 }
 
+test "a count of 1,000 or more is in its cells and in the key" with scenarios {
+  with_tool(() => {
+    write_file("r.txt", "a,b,c\n".repeat(533))
+    poster = saved_poster("r.txt r.txt r.txt", "")
+    (figure, key) = poster.cut_text("<g class='key'")
+    expect figure.count(">1.5k</text>") == 6 and key?.count(">1.5k</text>") == 1
+    expect figure.count(": 1,599 recipes</title>") == 3
+  })
+}
+
 // What's printed for --names, given each line's fields with " | " between them.
 fn listed(lines: [Str]) -> CommandResult {
   CommandResult { stdout: lines.map(line => line.replace(" | ", "\t") + "\n").join("") }

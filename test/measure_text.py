@@ -11,14 +11,15 @@ import subprocess
 import sys
 from pathlib import Path
 
-# A text's frame is its tag or its grid, or else the page.
+# A count's frame is its cell. Another text's is its tag or its grid, or else the page.
 MEASURE = """<script>
 const box = element => element.getBoundingClientRect().toJSON();
+const cell = text => text.matches('rect[rx="3"] + text') ? text.previousElementSibling : null;
 const posters = [...document.querySelectorAll('svg')].map(poster =>
   [...poster.querySelectorAll('text')].map(text => ({
     words: text.textContent,
     box: box(text),
-    frame: box(text.closest('.tag, .grid, svg').querySelector('rect')),
+    frame: box(cell(text) ?? text.closest('.tag, .grid, svg').querySelector('rect')),
   })));
 const pen = document.createElement('canvas').getContext('2d');
 pen.font = '1000px Helvetica, Arial, Liberation Sans';
@@ -79,6 +80,8 @@ def main():
         poster([[name, f"x{number}"] for number, name in enumerate(names + runs)], "-n1"),
         poster([names, ["a", "b", "c"], ["d", "e", "œ" * 40], stew], "-n1"),
         poster([names] * 999, "--overlap=100", "--density=100"),
+        poster([names] * 1000 + [names[:3]] * 12_000 + [names[:2]] * 100_000, "--overlap=0"),
+        *(poster([], f"--together={10**digits - 1}") for digits in range(1, 12)),
         poster([], f"--together={2**63 - 1}", "--overlap=100"),
         *(poster([names], "-n1", f"--title={title}") for title in titles),
     ]

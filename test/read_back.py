@@ -64,6 +64,15 @@ def count_in_tooltip(element, pair):
     return int(count.split()[0].replace(",", ""))
 
 
+def as_printed(count):
+    """From 1,000, a cell has thousands or millions, rounded down, with one decimal below ten."""
+    if count < 1000:
+        return str(count)
+    digits, (zeros, letter) = str(count), (3, "k") if count < 1_000_000 else (6, "M")
+    whole = digits[:-zeros]
+    return f"{whole}.{digits[1]}{letter}" if len(whole) == 1 else whole + letter
+
+
 def read_grid(grid, density):
     assert grid.right - grid.left == grid.bottom - grid.top, "a grid isn't square"
     assert len(grid.names) >= 3
@@ -75,8 +84,8 @@ def read_grid(grid, density):
             for rect in group.findall("{*}rect")]
         assert cell == mirrored[::-1]
         count = count_in_tooltip(group, cell)
-        printed = [int(each.text) for each in group.findall("{*}text")]
-        assert printed == ([count, count] if count < 1000 else [])
+        printed = [each.text for each in group.findall("{*}text")]
+        assert printed == [as_printed(count)] * 2, (count, printed)
         shown.append((tuple(sorted(cell)), count))
 
     possible = len(list(itertools.combinations(grid.names, 2)))
@@ -181,6 +190,14 @@ def check_key(page, together, overlap, density):
     assert f"Each grid has at least {density}% of its possible pairings" in key, key
 
 
+def check_scale(page, fewest):
+    """Each of the key's cells has a count, and the first is the weakest pairing's."""
+    key = only(with_class(page, "key"))
+    printed = [each.text for each in key.findall("{*}text[@text-anchor='middle']")]
+    assert len(printed) == len(key.findall("{*}rect")), printed
+    assert printed[0] == as_printed(fewest), (fewest, printed)
+
+
 def check_message(stderr, figure):
     advice = "pairing-blocks: {}, so try a {} --together or --overlap\n"
     expected = ""
@@ -234,6 +251,7 @@ def check(recipes, together, overlap, density, typed=None, naming=(), grids=()):
     assert sorted(figure.names) == sorted({name for pair, _ in expected for name in pair}), options
     check_heading(page, figure, recipes)
     check_key(page, together, overlap, density)
+    check_scale(page, min((count for _, count in expected), default=together))
     check_message(run.stderr.decode(), figure)
     return Counter(cells=len(figure.cells), curves=len(figure.curves))
 
@@ -286,8 +304,14 @@ def main():
     # A ring has 4 of its 6 pairings, which is rounded down to 66%.
     assert check([["a", "b"], ["b", "c"], ["c", "d"], ["d", "a"]], 1, 0, 0)["cells"] == 4
 
-    # 999 is the last count that fits in a cell.
+    # 999 is the last count that's printed in full.
     assert check([["a", "b", "c"]] * 999 + [["a", "b"]], 1, 0, 60)["cells"] == 3
+    assert check([["a", "b", "c"]] * 1599 + [["a", "b"]] * 11_301, 1, 0, 60)["cells"] == 3
+
+    # With no pairings, the key's cell has --together, so it can show any count.
+    for power in range(1, 19):
+        for count in (10**power - 1, 10**power, rng.randrange(10**power)):
+            check([], max(count, 1), 0, 60)
 
     # Only curves crowd a poster, however many cells it has.
     assert check([[f"item {n}" for n in range(50)]], 1, 0, 60)["cells"] > 1000

@@ -18,6 +18,7 @@
 12. A grid that I chose has exactly the ingredients that I named. If it can't, there's no poster.
 13. Choosing grids never changes my pairings or their counts.
 14. Splitting my pantry into several, in any order, never changes my pairings.
+15. Every filled cell shows its count, in the grids and in the key.
 
 ## Other rules
 - A grid has the same ingredients down and across, so a pairing fills its cell on both sides of the diagonal.
@@ -36,7 +37,8 @@
 - Any of Unicode's line breaks ends a recipe, but the line number in an error only counts LF and CR.
 - Control characters count as invisible, apart from tabs and line breaks. A name is drawn as it was first typed, but without control characters or direction marks.
 - A line with a title and no ingredients is an error. So is one with a comma between two colons, all outside brackets, as in "Pie: flour, filling: apples". Two identical lines are two recipes, and a file that's named twice counts twice.
-- Shading and curve width are at their fullest for the top 2% of pairings. A count of 1,000 or more doesn't fit in a cell, and is only in its tooltip.
+- Shading and curve width are at their fullest for the top 2% of pairings.
+- A count that's too wide for its cell, such as "999k", is set in smaller type. Two of the key's cells may have the same number, once it's rounded.
 - No option makes `--out` replace a file that's neither empty nor a poster. A pipe doesn't say where its text came from, so any such file could be the recipes (rule 6).
 - The same input and options always give the same poster. Reordering the recipes may change the layout and the choice among equally good clusters.
 - Fillers are compared as names are, so case and invisible characters don't matter. One may end in any number of `.` or `。`.

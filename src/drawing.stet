@@ -3,12 +3,16 @@ import markup
 import ./blocks { Block, cell_size, name_padding }
 import ./diagram { possible_pairings }
 import ./geometry { Point, Rect }
+import ./lettering { text_width }
 import ./pairings { Pairing }
 import ./routes { Route }
 
 pub const paper = "#fdfaf3"
 pub const text_color = "#2e2925"
 pub const neutral = "#857b70"
+
+const count_size = 10
+const count_room = cell_size - 4
 
 const inks: List<Text> = [
   "#b8392a", "#1f6f9c", "#47792a", "#a86400", "#7a4a9e",
@@ -91,15 +95,25 @@ fn density_label(block: Block, filled: Int, ink: Str) -> Html {
     """
 }
 
-// A filled cell shows its count, as long as that fits.
+// From 1,000, it's in thousands or millions, rounded down, with one decimal below ten.
+fn short_count(recipes: Int) -> Text {
+  if recipes < 1000 { return "{recipes}" }
+
+  (unit, letter) = if recipes < 1_000_000 { (1000, 'k') } else { (1_000_000, 'M') }
+  whole = recipes / unit
+  if whole < 10 { "{whole}.{recipes % unit * 10 / unit}{letter}" } else { "{whole}{letter}" }
+}
+
+// Three digits always fit at the full size, but "999k" and "1.2M" don't.
+fn size_to_fit(label: Str) -> Int { min(count_size, count_room * 1000 / text_width(label, 1000)) }
+
+// A filled cell shows its count.
 pub fn Pen.cell(self, left: Int, top: Int, recipes: Int, ink: Str) -> Html {
   opacity = 0.25 + 0.75 * @strength(recipes)
   digit_color = if opacity > 0.72 { "white" } else { text_color }
-  count: Html = if recipes < 1000 {
-    "<text x='{left + cell_size / 2}' y='{top + 15}' font-size='10' text-anchor='middle' fill='{digit_color}'>{recipes}</text>"
-  } else {
-    ""
-  }
+  label = short_count(recipes)
+  size = if recipes < 1000 { count_size } else { size_to_fit(label) }
+  count: Html = "<text x='{left + cell_size / 2}' y='{top + 10 + size / 2}' font-size='{size}' text-anchor='middle' fill='{digit_color}'>{label}</text>"
 
   "<rect x='{left + 1}' y='{top + 1}' width='{cell_size - 2}' height='{cell_size - 2}' rx='3' fill='{ink}' fill-opacity='{opacity.to_fixed(2)}'/>{count}"
 }

@@ -1,5 +1,6 @@
 #!/usr/bin/env python3
-"""Checks that the built program warns of a crowded poster, and does so before the slow work."""
+"""Checks that the built program warns of a crowded poster, and reports a bad --out, and does both
+before the slow work."""
 import os
 import select
 import subprocess
@@ -35,10 +36,21 @@ def check_warning_comes_first(curves):
             running.kill()
 
 
+def check_missing_folder_comes_first():
+    """Drawing this poster takes ten seconds or more of the processor's time."""
+    salted = "".join(f"salt, i{n}\n" for n in range(999))
+    before = os.times().children_user
+    run = subprocess.run([*COMMAND, "-o", "nofolder/p.svg"], input=salted, capture_output=True, text=True)
+    seconds = os.times().children_user - before
+    assert (run.returncode, run.stdout) == (3, "") and "nofolder" in run.stderr, run
+    assert seconds < 2, f"it worked for {seconds:.0f} s first"
+
+
 def main():
     check_finished(1000, "")
     check_finished(1001, WARNING.format(1001))
     check_warning_comes_first(65_000)
+    check_missing_folder_comes_first()
 
 
 if __name__ == "__main__":

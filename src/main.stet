@@ -191,6 +191,9 @@ fn is_safe_to_write(out: cli.File?) -> Bool {
 }
 
 fn write_poster(svg: Str, out: cli.File?) {
+  // A check from before the poster was drawn won't do, since a file may have appeared since.
+  claim before io.save_or_print(_, _) { last is_safe_to_write returned true }
+
   if not is_safe_to_write(out) {
     fail Failure {
       exit_code: bad_argument,
@@ -213,6 +216,9 @@ fn run(options: Options) {
   claim before io.save_or_print(_, _) { add_recipes never failed and refuse_if_output never failed }
   claim before io.save_or_print(_, _) { read_pantries returned _ and draw returned _ }
   claim before io.save_or_print(_, _) { last is_safe_to_write returned true }
+
+  // Nobody waits for a poster that mustn't be saved.
+  claim before draw(_, _) { last is_safe_to_write returned true }
 
   // The list comes with no poster, hint or warning.
   claim if options.names {

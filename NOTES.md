@@ -57,4 +57,5 @@
 - The search clusters the remaining ingredients by their pairings with each other, as if the chosen ones weren't there.
 - The order of the names in a `--grid` doesn't matter. The order of the `--grid` options may change the colors and the layout.
 - In a `--grid`, a colon or a `#` is a part of a name, and a line break is a space. A bracket that's left open is refused. So is the same grid given twice, since its names are in two grids.
-- The grids are checked after the recipes are read, so a bad line is reported first. Only one reason is given for a refusal, with no hint or warning.
+- `--out` is checked after the recipes are read, by beginning a save and abandoning it, so a folder that can't be written to is found early too. A pipe, a device or a full disk may only fail at the end. An `--out` that's one of the inputs, or can't be looked at, is refused as the input is opened, before its lines are read.
+- The grids are checked after the recipes and `--out`, so a bad line is reported first, and then a bad `--out`. Only one reason is given for a refusal, with no hint or warning.

@@ -190,17 +190,38 @@ fn is_safe_to_write(out: cli.File?) -> Bool {
   poster.has_opening_tag(start.utf8_lossy())
 }
 
-fn write_poster(svg: Str, out: cli.File?) {
-  // A check from before the poster was drawn won't do, since a file may have appeared since.
-  claim before io.save_or_print(_, _) { last is_safe_to_write returned true }
-
+fn refuse_if_unsafe(out: cli.File?) {
   if not is_safe_to_write(out) {
     fail Failure {
       exit_code: bad_argument,
       message: "--out names a file that isn't a poster. If you don't need it, remove it first",
     }
   }
+}
 
+type Abandoned {}
+
+// Begins a save and abandons it, which fails as the real one would, and leaves no file.
+fn rehearse_save(out: cli.File?) {
+  claim io.save_or_print never returned _
+
+  // A pipe or a device isn't opened, since its reader would take that for the whole poster.
+  named = out else return
+  if io.stat(named.path()) is some(target) and target.kind is not :file | :folder { return }
+
+  io.save_or_print(named.path(), _ => fail Abandoned {}) catch Abandoned(_) {}
+}
+
+fn check_output(out: cli.File?) {
+  refuse_if_unsafe(out)
+  rehearse_save(out)
+}
+
+fn write_poster(svg: Str, out: cli.File?) {
+  // A check from before the poster was drawn won't do, since a file may have appeared since.
+  claim before io.save_or_print(_, _) { last is_safe_to_write returned true }
+
+  refuse_if_unsafe(out)
   io.save_or_print(out?.path(), add => add(svg))
 }
 
@@ -214,11 +235,18 @@ fn run(options: Options) {
   // Nothing is written but the poster, and only if every input and the output were accepted.
   claim never uses files except [files.read, io.save_or_print]
   claim before io.save_or_print(_, _) { add_recipes never failed and refuse_if_output never failed }
-  claim before io.save_or_print(_, _) { read_pantries returned _ and draw returned _ }
+  claim before io.save_or_print(_, _) { read_pantries returned _ }
+  claim before io.save_or_print(_, _) { refuse_pantry_as_recipes returned _ }
   claim before io.save_or_print(_, _) { last is_safe_to_write returned true }
 
-  // Nobody waits for a poster that mustn't be saved.
-  claim before draw(_, _) { last is_safe_to_write returned true }
+  // Only write_poster completes a save, and only once the poster has been drawn.
+  claim never uses io.save_or_print except [rehearse_save, write_poster]
+  claim before write_poster(_, _) { draw returned _ }
+
+  // Nobody waits for a poster whose output would have been refused from the start.
+  claim before draw(_, _) {
+    last is_safe_to_write returned true and rehearse_save returned _
+  }
 
   // The list comes with no poster, hint or warning.
   claim if options.names {
@@ -231,6 +259,9 @@ fn run(options: Options) {
   own_names = read_pantries(options.pantries, options.out)
   var book = Cookbook()
   for file in recipe_files { add_recipes(edit book, file, options.out) }
+  if not options.names {
+    check_output(options.out) catch io.Error(e) { fail cannot_write(e) }
+  }
 
   // A plain poster has no use for renaming, which is another pass through the recipes.
   var spellings = List<Spelling>()

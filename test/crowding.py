@@ -60,7 +60,8 @@ def check_bad_outputs_come_first():
     def check_refused(out, more, exit_code):
         command = [*COMMAND, *more, "place/crowded", "--pantry", "place/pantry", "-o", f"place/{out}"]
         run = subprocess.run(command, capture_output=True, text=True)
-        assert (run.returncode, run.stdout, run.stderr.count("\n")) == (exit_code, "", 1), run
+        assert (run.returncode, run.stdout) == (exit_code, ""), run
+        assert run.stderr.count("pairing-blocks: ") == 1, run
         assert sorted(Path("place").rglob("*")) == before, run
 
     unwritable = ["nowhere/p.svg", "nowhere/", "crowded/p.svg", "astray", "folder", "here"]

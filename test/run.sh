@@ -121,6 +121,16 @@ for output in /dev/stdout /dev/fd/1; do
   { echo '<body>'; cat piped.svg; } | cmp - page.html
 done
 
+# Checking an output before the drawing doesn't use it up.
+mkfifo pipe
+timeout 30 "$PROGRAM" in -o pipe &
+timeout 30 cmp piped.svg pipe
+wait $!
+expect_exit 0 "$PROGRAM" in -o /dev/stderr
+cmp piped.svg err
+expect_exit 0 "$PROGRAM" in -o /dev/fd/3 3> third
+cmp piped.svg third
+
 # An output that can't be reached isn't the input's fault.
 ln -s loop loop
 for output in loop nowhere/poster.svg in/poster.svg folder "$(printf '%0300d' 0)"; do

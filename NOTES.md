@@ -1,7 +1,7 @@
 # Notes
 
 ## Open questions about the spec
-- **Should a grid that I chose be let off `--density`?** The ticket doesn't list a sparse grid among the requests that can't be met, but SPEC.md and rule 2 allow no such grid, and the poster's key says so too. So it's refused, and the message gives the `--density` that would allow it. That lowers the bar for the other grids as well. The alternative is to hold only the search's grids to the density.
+None.
 
 ## Rules that must always hold
 1. Every pairing that qualifies is on my poster, inside a grid or as a curve, and never both. No other pairing is.
@@ -47,7 +47,6 @@
 - "clove" is a filler if "garlic" is a word of the name once the asides are gone. A pantry's fillers aren't units, so they take no "s" and no number.
 - A plural goes wherever its singular does: on to that one's own singular, to its title in the pantry, or out.
 - A shortened name is drawn as it was first typed, and a joined plural as its singular was. A pantry's ingredient is drawn as the pantry first types it.
-- A pantry's name that has brackets only matches a whole item, so "1 tsp pepper (black)" is "pepper" even if the pantry has "pepper (black)".
 - A pantry's title with a colon outside brackets isn't one name. `-` and `~` are only special as titles, and a word may be both a filler and a name.
 - A pantry's ingredient that no recipe uses is in neither the list nor the heading's count.
 - `--pantry` and `--grid` add up. If any other option is given twice, the last counts.

@@ -51,3 +51,6 @@ These are in addition to the six above, which are still open, as is NOTES.md's q
 12. **One huge grid is slow, with no warning,** like the many grids of 4. With `--overlap 0 -d 0`, 40,000 made-up recipes took 76 s in silence, for a grid of 4,409 rows on a page 97,000 pixels wide.
 13. **Right-to-left text is set as if in an English line.** "2 ביצים" has its number at the wrong end, and so does a Hebrew title's question mark. Names of letters alone are right. Should each text take its own direction?
 14. **The key has no scale when the counts are 1,000 or more.** With 1,500 lines of `a, b, c` and 1,200 of `c, d`, its three sample cells have neither a number nor a tooltip. The grid's cells are blank too, as NOTES.md says, so a printed poster has no counts.
+
+## 2027-01-08, the owner's answers
+All fourteen are settled. 1, 2, 3, 8 and 14 are mended, and the rest are among README.md's limits. A chosen grid still has to meet `--density`.

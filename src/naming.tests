@@ -34,3 +34,16 @@ test "the names that README.md warns of follow the simple rules, until the pantr
   expect bare(names) == "gram flour, cake, pepper, pepper"
   expect bare(names, "pound cake, peppers") == names
 }
+
+test "the other limits in README.md are as it says, and so are their cures" {
+  expect bare("tomatoes, tomato, tomatoe") == "tomatoe, tomato, tomatoe"
+  expect bare("tomatoes, tomato, tomatoe", "tomato: tomatoe") == "tomato, tomato, tomato"
+  expect bare("garlic, 3 cloves, 3 cloves garlic") == "garlic, cloves, garlic"
+  expect bare("peppers, pepper", "-: pepper") == "-, -"
+  expect bare("peppers, pepper", "-: pepper\npeppers") == "peppers, -"
+  expect bare("salt", "–: salt, water") == "–"
+
+  measured = "1 tsp pepper (black)"
+  expect bare(measured, "pepper (black)") == "pepper"
+  expect bare(measured, "pepper (black): {measured}") == "pepper (black)"
+}

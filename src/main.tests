@@ -704,3 +704,86 @@ test "olive oil joins the sample's grid of tomato, basil and garlic" with scenar
     expect grids_on(poster)[0] == "basil, garlic, olive oil, tomato"
   })
 }
+
+test "thresholds that are met exactly are met" with scenarios {
+  recipes = "basil, garlic, tomato\nbasil\nbasil\nbasil\n"
+  with_tool(() => {
+    poster = saved_poster("--grid 'basil, garlic, tomato' -n 1 --overlap 25 -d 100", recipes)
+    expect grids_on(poster) == ["basil, garlic, tomato"] and poster.contains(">3 of 3</text>")
+  })
+}
+
+test "a missing folder is reported after a bad line, and before a bad --grid" with scenarios {
+  with_tool(() => {
+    expect run_command("-n 1 -o nofolder/p.svg", input: pesto + "Toast:\n")
+      == refusal(1, "standard input, line 2: {cookbook.Problem.no_ingredients.message}")
+
+    result = run_command("--grid 'basil, saffron' -n 1 -o nofolder/p.svg", input: pesto)
+    expect result.exit_code == 3 and result.stdout == "" and result.stderr.contains("nofolder")
+  })
+}
+
+test "an --out that's an input is reported before that input's bad line" with scenarios {
+  recipes = pesto + "Toast:\n"
+  with_tool(() => {
+    write_file("recipes.txt", recipes)
+    expect run_command("recipes.txt -o ./recipes.txt")
+      == refusal(2, "the poster would replace the recipes in ./recipes.txt")
+    expect read_file("recipes.txt") == recipes
+  })
+}
+
+test "a pantry's bad line is reported before one in the recipes" with scenarios {
+  with_tool(() => {
+    write_file("recipes.txt", "Toast:\n")
+    write_file("pantry.txt", "tomato: passata\n\n~: ripe, very ripe\n")
+    expect run_command("recipes.txt --pantry pantry.txt --names")
+      == refusal(1, "pantry.txt, line 3: a filler has to be one word, and \"very ripe\" isn't")
+  })
+}
+
+test "a file of pasted text that's named twice counts twice" with scenarios {
+  recipes = "\u{feff}A: 2 İrmik (fine (no. 1), dry), a) leek （raw）\r\n"
+    + "B: irmik, olive(the best)oil\u{2028}C: OLIVE\u{a0}OIL, garlic, gar\u{ad}lic\r"
+  with_tool(() => {
+    write_file("r.txt", recipes)
+    expect run_command("--bare --names r.txt r.txt") == listed([
+      "4 | irmik | 2 irmik (fine (no. 1), dry), irmik",
+      "4 | olive oil | olive(the best)oil, olive oil",
+      "2 | a) leek | a) leek （raw）",
+      "2 | garlic | garlic",
+    ])
+  })
+}
+
+const empty_poster = """
+  <svg xmlns='http://www.w3.org/2000/svg' width='892' height='438' viewBox='0 0 892 438' font-family='Helvetica, Arial, Liberation Sans, sans-serif' font-size='13' fill='#2e2925'>
+  <title>Salt &amp; pepper</title>
+  <rect width='892' height='438' fill='#fdfaf3'/>
+  <text x='56' y='78' font-size='40'>Salt &amp; pepper</text>
+  <text x='56' y='106' font-size='16' fill='#857b70'>1 recipe · 0 of 3 ingredients paired · 0 pairings in 0 grids · 0 curves</text>
+  <path d='M56 124h780M56 298h780' stroke='#857b70' stroke-opacity='0.4'/>
+  <g class='figure' transform='translate(446 150)'>
+  <text y='66' font-size='20' text-anchor='middle'>No two ingredients appear together often enough.</text>
+  </g>
+  <g class='key' transform='translate(56 318)'>
+  <rect x='1' y='1' width='20' height='20' rx='3' fill='#b8392a' fill-opacity='1.00'/><text x='11' y='14' font-size='8' text-anchor='middle' fill='white'>999k</text>
+  <text x='32' y='15'>A filled cell pairs its row with its column.</text>
+  <path d='M360 18C385 18 385 4 410 4' fill='none' stroke='#b8392a' stroke-opacity='0.75' stroke-width='4.4'/>
+  <text x='422' y='15'>A curve pairs the rows, columns or names at its ends.</text>
+  <g fill='#857b70'>
+  <text y='48'>Two ingredients are paired if they share at least 999,999 recipes.</text>
+  <text y='68'>Darker cells and wider curves mean more recipes. Each grid has at least 75% of its possible pairings, as its corner shows.</text>
+  </g>
+  </g>
+  </svg>
+
+  """
+
+test "the heading and the key follow the options, even with no pairings" with scenarios {
+  with_tool(() => {
+    result = run_command("-n 999999 --overlap 0 -d 75 --title 'Salt & pepper'", input: pesto)
+    expect result.exit_code == 0 and result.stdout == empty_poster
+    expect result.stderr.contains("qualifies")
+  })
+}

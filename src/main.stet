@@ -1,4 +1,5 @@
-// The command line. This is the only module that reads or writes anything.
+// The command line, and the order of the work. Only this module, inputs and output read or write
+// anything.
 import cli
 import io
 import system
@@ -6,9 +7,12 @@ import ./choices { Refusal }
 import ./clusters
 import ./cookbook { BadLine, Cookbook, Spelling }
 import ./diagram { Diagram }
+import ./failure { bad_argument, bad_line }
 import ./index
+import ./inputs { Input }
 import ./layout
 import ./naming
+import ./output
 import ./pairings { Percent, RecipeCount, Threshold }
 import ./pantry { BadEntry, Pantry }
 import ./poster { Caption }
@@ -38,107 +42,39 @@ Options is cli.Cli {
   pantries as "--pantry FILE"
 }
 
-// Here, none stands for standard input.
-fn Options.recipe_files(self) -> List<cli.File?> {
-  if @files.is_empty() { [none] } else { @files.map(file => some(file)) }
-}
-
-type Failure { exit_code: u8, message: Text }
-
-const bad_line = 1
-const bad_argument = 2
-const lost_output = 3
-
 const max_uncrowded_curves = 1000
 
-fn cannot_write(cause: io.Error) -> Failure {
-  Failure { exit_code: lost_output, message: "couldn't write the poster: {cause}" }
+fn refused_line(input: Input, number: Int, message: Str) -> failure.Failure {
+  bad_line("{input.name()}, line {number}: {message}")
 }
 
-// Reads standard input if there's no file. Refuses an input that saving to `out` would replace.
-fn read_input(file: cli.File?, kind: Str, out: cli.File?) -> List<u8> {
-  if file is some(named) {
-    refuse_if_output(io.stat(named.path()), kind, out)
-    io.reader(named.path()).read_all()
-  } else if io.open_stdin() is some(redirected) {
-    refuse_if_output(redirected.stat(), kind, out)
-    redirected.read_all()
-  } else {
-    // This may still be a file, if it's open for writing too or some of it has been read.
-    if out is not none { refuse_if_output(io.stat("/dev/stdin"), kind, out) }
-    io.read_stdin()
-  }
-}
-
-fn refuse_if_output(input: io.Stat?, kind: Str, out: cli.File?) {
-  (some(source), some(named)) = (input, out) else return
-  existing = io.stat(named.path()) catch e { fail cannot_write(e) }
-  if existing is some(target) and target.kind == :file and source.is_same_file(target) {
-    fail Failure {
-      exit_code: bad_argument,
-      message: "the poster would replace the {kind} in {named.text()}",
+fn add_input(input: Input, edit own_names: Pantry, edit book: Cookbook) {
+  contents = input.read()
+  {
+    match input.role {
+      :pantry => own_names.read(contents)
+      :recipes => book.read(contents)
+    }
+  } catch e {
+    fail match e {
+      BadLine(bad) => refused_line(input, bad.number, bad.problem.message)
+      BadEntry(bad) => refused_line(input, bad.number, bad.problem.message())
     }
   }
 }
 
-fn cannot_read(cause: io.Error) -> Failure {
-  Failure { exit_code: bad_argument, message: "{cause}" }
-}
+fn read_inputs(options: Options) -> (Pantry, Cookbook) {
+  pantries = inputs.pantry_inputs(options.pantries)
+  recipes = inputs.recipe_inputs(options.files)
+  inputs.refuse_pantry_as_recipes(pantries, recipes)
 
-fn name_of(file: cli.File?) -> Str {
-  if file is some(named) { named.text() } else { "standard input" }
-}
-
-fn refused_line(file: cli.File?, number: Int, message: Str) -> Failure {
-  Failure { exit_code: bad_line, message: "{name_of(file)}, line {number}: {message}" }
-}
-
-// This is none for an input that can't be reached, which is reported when it's read.
-fn look_at(file: cli.File?) -> io.Stat? {
-  io.stat(file?.path() else "/dev/stdin") catch _ { none }
-}
-
-fn refuse_pantry_as_recipes(recipe_files: [cli.File?], pantries: [cli.File]) {
-  sources = recipe_files.filter_map(file => (copy file, try look_at(file)))
-  for named in pantries {
-    own = look_at(named) else continue
-    for (file, source) in sources {
-      if source.kind == :file and source.is_same_file(own) {
-        fail Failure {
-          exit_code: bad_argument,
-          message: "the pantry {named.text()} is also given as recipes ({name_of(file)})",
-        }
-      }
-    }
-  }
-}
-
-fn add_recipes(edit book: Cookbook, file: cli.File?, out: cli.File?) {
-  contents = read_input(file, "recipes", out) catch io.Error(e) { fail cannot_read(e) }
-  book.read(contents) catch BadLine { number, problem } {
-    fail refused_line(file, number, problem.message)
-  }
-}
-
-fn read_pantries(files: [cli.File], out: cli.File?) -> Pantry {
-  var own_names = Pantry(), seen = List<io.Stat>()
-  for file in files {
-    // Reading one again would add nothing, and a named pipe would wait for ever.
-    if look_at(file) is some(source) {
-      if seen.any(earlier => earlier.is_same_file(source)) { continue }
-      seen.push(source)
-    }
-
-    contents = read_input(file, "pantry", out) catch io.Error(e) { fail cannot_read(e) }
-    own_names.read(contents) catch e {
-      fail match e {
-        BadLine(bad) => refused_line(file, bad.number, bad.problem.message)
-        BadEntry(bad) => refused_line(file, bad.number, bad.problem.message())
-      }
-    }
+  var own_names = Pantry(), book = Cookbook()
+  for input in pantries + recipes {
+    output.refuse_replacing_input(options.out, input)
+    add_input(input, edit own_names, edit book)
   }
 
-  own_names
+  (own_names, book)
 }
 
 fn draw(book: Cookbook, options: Options) -> Text {
@@ -178,74 +114,22 @@ fn draw(book: Cookbook, options: Options) -> Text {
   })
 }
 
-// A pipe doesn't say which file its recipes came from, so a file is only replaced if it's empty or
-// is a poster.
-fn is_safe_to_write(out: cli.File?) -> Bool {
-  named = out else return true
-  is_printed = named.text() is "/dev/stdout" | "/dev/fd/1"
-  target = io.stat(named.path()) else return true
-  if is_printed or target.kind != :file or target.size == 0 { return true }
-
-  start = io.open(named.path()).reader(max_bytes: poster.max_opening_bytes).read_all()
-  poster.has_opening_tag(start.utf8_lossy())
-}
-
-fn refuse_if_unsafe(out: cli.File?) {
-  if not is_safe_to_write(out) {
-    fail Failure {
-      exit_code: bad_argument,
-      message: "--out names a file that isn't a poster. If you don't need it, remove it first",
-    }
-  }
-}
-
-type Abandoned {}
-
-// Begins a save and abandons it, which fails as the real one would, and leaves no file.
-fn rehearse_save(out: cli.File?) {
-  claim io.save_or_print never returned _
-
-  // A pipe or a device isn't opened, since its reader would take that for the whole poster.
-  named = out else return
-  if io.stat(named.path()) is some(target) and target.kind is not :file | :folder { return }
-
-  io.save_or_print(named.path(), _ => fail Abandoned {}) catch Abandoned(_) {}
-}
-
-fn check_output(out: cli.File?) {
-  refuse_if_unsafe(out)
-  rehearse_save(out)
-}
-
-fn write_poster(svg: Str, out: cli.File?) {
-  // A check from before the poster was drawn won't do, since a file may have appeared since.
-  claim before io.save_or_print(_, _) { last is_safe_to_write returned true }
-
-  refuse_if_unsafe(out)
-  io.save_or_print(out?.path(), add => add(svg))
-}
-
-fn print_list(list: Str) {
-  io.write_stdout(list) catch e {
-    fail Failure { exit_code: lost_output, message: "couldn't write the list: {e}" }
-  }
-}
-
+// The steps here and in read_inputs are in the order that NOTES.md gives for the refusals.
 fn run(options: Options) {
   // Nothing is written but the poster, and only if every input and the output were accepted.
   claim never uses files except [files.read, io.save_or_print]
-  claim before io.save_or_print(_, _) { add_recipes never failed and refuse_if_output never failed }
-  claim before io.save_or_print(_, _) { read_pantries returned _ }
-  claim before io.save_or_print(_, _) { refuse_pantry_as_recipes returned _ }
-  claim before io.save_or_print(_, _) { last is_safe_to_write returned true }
+  claim before io.save_or_print(_, _) { inputs.refuse_pantry_as_recipes returned _ }
+  claim before io.save_or_print(_, _) { output.refuse_replacing_input never failed }
+  claim before io.save_or_print(_, _) { add_input never failed and read_inputs returned _ }
+  claim before io.save_or_print(_, _) { last output.holds_other_work returned false }
 
   // Only write_poster completes a save, and only once the poster has been drawn.
-  claim never uses io.save_or_print except [rehearse_save, write_poster]
-  claim before write_poster(_, _) { draw returned _ }
+  claim never uses io.save_or_print except [output.rehearse_save, output.write_poster]
+  claim before output.write_poster(_, _) { draw returned _ }
 
   // Nobody waits for a poster whose output would have been refused from the start.
   claim before draw(_, _) {
-    last is_safe_to_write returned true and rehearse_save returned _
+    last output.holds_other_work returned false and output.rehearse_save returned _
   }
 
   // The list comes with no poster, hint or warning.
@@ -253,14 +137,10 @@ fn run(options: Options) {
     io.save_or_print never called and io.print_error never called
   }
 
-  recipe_files = options.recipe_files()
-  refuse_pantry_as_recipes(recipe_files, options.pantries)
-
-  own_names = read_pantries(options.pantries, options.out)
-  var book = Cookbook()
-  for file in recipe_files { add_recipes(edit book, file, options.out) }
+  var (own_names, book) = read_inputs(options)
   if not options.names {
-    check_output(options.out) catch io.Error(e) { fail cannot_write(e) }
+    output.refuse_replacing_other_work(options.out)
+    output.rehearse_save(options.out)
   }
 
   // A plain poster has no use for renaming, which is another pass through the recipes.
@@ -270,21 +150,21 @@ fn run(options: Options) {
   }
 
   if options.names {
-    print_list(index.render(book, spellings))
+    output.print_list(index.render(book, spellings))
     return
   }
 
   svg = draw(book, options) catch Refusal(refusal) {
-    fail Failure { exit_code: bad_argument, message: "--grid: {refusal.message()}" }
+    fail bad_argument("--grid: {refusal.message()}")
   }
 
-  write_poster(svg, options.out) catch io.Error(e) { fail cannot_write(e) }
+  output.write_poster(options.out, svg)
 }
 
 fn main() -> u8 {
   options = cli.read<Options>("pairing-blocks") catch e { return cli.report(e) }
-  run(options) catch failure {
-    return io.report(failure.exit_code, "pairing-blocks: {system.unquoted_line(failure.message)}")
+  run(options) catch e {
+    return io.report(e.exit_code, "pairing-blocks: {system.unquoted_line(e.message)}")
   }
 
   0

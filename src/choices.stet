@@ -1,6 +1,8 @@
 // The grids that a cook asks for with --grid, and the reasons that a request can't be met.
-import ./cookbook { Cookbook, Ingredient, Name }
+import ./cookbook { Cookbook, Ingredient }
 import ./diagram { is_dense_enough, min_grid_size, possible_pairings }
+import ./lines { listed_names }
+import ./names { Name }
 import ./pairings { Pairing, Percent }
 
 pub type Refusal =
@@ -32,7 +34,7 @@ pub fn look_up(request: Str, book: Cookbook) -> Set<Ingredient> {
     every ingredient in result { ingredient < book.names.size }
   }
 
-  listed = cookbook.listed_names(request) catch _ { fail Refusal.open_bracket(request) }
+  listed = listed_names(request) catch _ { fail Refusal.open_bracket(request) }
   names = listed.map(typed => Name(typed))
   Set.of(names.map(name => book.find(name) else fail Refusal.unknown(name.drawn)))
 }

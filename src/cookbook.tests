@@ -1,4 +1,6 @@
 import random { Rng }
+import unicode
+import ./lines { BadLine }
 
 const spaces: List<Text> = [" ", "   ", "\t", "\u{a0}", "\u{2009}", "\u{3000}"]
 

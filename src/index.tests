@@ -1,4 +1,4 @@
-import ./cookbook { Meaning }
+import ./names { Meaning }
 
 fn list_of(recipes: Str) -> Text {
   var book = Cookbook()

@@ -5,12 +5,13 @@ import io
 import system
 import ./choices { Refusal }
 import ./clusters
-import ./cookbook { BadLine, Cookbook, Spelling }
+import ./cookbook { Cookbook, Spelling }
 import ./diagram { Diagram }
 import ./failure { bad_argument, bad_line }
 import ./index
 import ./inputs { Input }
 import ./layout
+import ./lines { BadLine }
 import ./naming
 import ./output
 import ./pairings { Percent, RecipeCount, Threshold }

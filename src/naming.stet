@@ -1,5 +1,5 @@
 // Decides what each spelling in the recipes counts as.
-import ./cookbook { Meaning, Name }
+import ./names { Meaning, Name }
 import ./pantry { Pantry }
 import ./shortening { shortened }
 

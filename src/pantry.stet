@@ -1,5 +1,6 @@
 // A cook's own names, from the files that --pantry gives.
-import ./cookbook { Line, Meaning, Name }
+import ./lines { Line, each_line, listed_names }
+import ./names { Meaning, Name }
 
 // Names and fillers are held as their keys. `word_counts` has the length of each name, in words.
 pub type Pantry {
@@ -25,7 +26,7 @@ pub fn Pantry.new() -> Pantry { Pantry {} }
 
 // Adds the lines of one file.
 pub fn Pantry.read(edit self, contents: [u8]) {
-  cookbook.each_line(contents, line => {
+  each_line(contents, line => {
     @add_line(line) catch problem { fail BadEntry { number: line.number, problem } }
   })
 }
@@ -53,7 +54,7 @@ fn Pantry.add_line(edit self, line: Line) {
 
 fn only_name(title: [Str]) -> Name {
   [section] = title else fail Problem.bad_title
-  names = cookbook.listed_names(section) catch _ { fail Problem.bad_title }
+  names = listed_names(section) catch _ { fail Problem.bad_title }
   [typed] = names else fail Problem.bad_title
   Name(typed)
 }

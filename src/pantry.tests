@@ -1,4 +1,4 @@
-import ./cookbook { BadLine }
+import ./lines { BadLine }
 import ./samples { pantry_of }
 
 // Each name's key, and how its ingredient is drawn.

@@ -1,6 +1,7 @@
 // How --bare turns "3 large cloves of garlic (peeled)" into "garlic".
 import unicode
-import ./cookbook { Name, without_closing_stops, words_outside_brackets }
+import ./lines { words_outside_brackets }
+import ./names { Name, without_closing_stops }
 import ./pantry { Pantry }
 
 const units: Set<Text> = Set.of([

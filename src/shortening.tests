@@ -1,3 +1,4 @@
+import ./cookbook
 import ./samples { pantry_of }
 
 // The name that's drawn, or "" if the item is left out.

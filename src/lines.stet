@@ -1,0 +1,101 @@
+// Divides a file into lines, and a line such as "Pesto: basil, garlic" into its title and names.
+import unicode
+import ./names { is_padding, ordinary_ascii, plain_form, tidied, visible_words }
+
+pub table Problem | message: Str {
+  not_utf8        | "the line isn't UTF-8"
+  no_ingredients  | "the recipe has no ingredients (write it on one line, as in Pesto: basil, garlic)"
+  unclear_title   | "it isn't clear which colon ends the title (keep only that one)"
+  open_bracket    | "a bracket is still open at the end of the recipe (close it on the same line)"
+}
+
+pub data BadLine { number: Int, problem: Problem }
+
+// `title` has the text before each colon, so it's empty if there's no title.
+pub data Line { number: Int, title: List<Str>, names: List<Text> }
+
+// Passes on each line of a file of recipes or a pantry, apart from blank lines and comments.
+pub fn each_line<E>(contents: [u8], handle: fn(Line) fails E) {
+  var number = 0
+
+  // Files that were joined together may have a byte-order mark on any line.
+  unmarked = contents.replace("\u{feff}", "")
+  unix_text = unmarked.replace("\r\n", "\n").replace("\r", "\n")
+  for bytes in unix_text.split('\n') {
+    number += 1
+    text = bytes.utf8() else fail BadLine { number, problem: :not_utf8 }
+    for line in unicode.split_where(text, is_other_line_break) {
+      trimmed = unicode.trim_where(line, is_padding)
+      if trimmed.is_empty() or trimmed.starts_with("#") { continue }
+
+      parsed = parse_line(line, number) catch problem { fail BadLine { number, problem } }
+      handle(parsed)
+    }
+  }
+}
+
+// Word processors end lines with these. Text editors don't count them, so line numbers don't.
+fn is_other_line_break(c: Char) -> Bool {
+  c is '\u{b}' | '\u{c}' | '\u{85}' | '\u{2028}' | '\u{2029}'
+}
+
+// The title ends at the last colon, since titles have colons more often than ingredients do.
+fn parse_line(line: Str, number: Int) -> Line {
+  var sections = split_outside_brackets(line, ':')
+  last = sections.size - 1
+
+  // What's between two colons may be a part of the title, but with a comma it may be ingredients.
+  for at in 1..last {
+    if split_outside_brackets(sections[at], ',').size > 1 { fail Problem.unclear_title }
+  }
+
+  names = listed_names(sections.remove(last))
+  if names.is_empty() { fail Problem.no_ingredients }
+  Line { number, title: sections, names }
+}
+
+pub fn listed_names(section: Str) -> List<Text> {
+  items = split_outside_brackets(section, ',')
+  items.map(item => tidied(item)).filter(name => not name.is_empty())
+}
+
+// There's always at least one part. A closing bracket with none open is an ordinary character.
+fn split_outside_brackets(text: Str, separator: Char) -> List<Str> {
+  var parts = List<Str>(), start = 0, end = 0, depth = 0
+  loop {
+    at = text.skip(end, ordinary_ascii)
+    (c, size) = text.decode_char(at) else break
+    end = at + size
+    mark = plain_form(c)
+    if mark == '(' {
+      depth += 1
+    } else if mark == ')' and depth > 0 {
+      depth -= 1
+    } else if mark == separator and depth == 0 {
+      parts.push(text[start..at])
+      start = end
+    }
+  }
+
+  if depth > 0 { fail Problem.open_bracket }
+  parts.push(text[start..])
+  parts
+}
+
+// The words outside a name's brackets. Each aside leaves a space.
+pub fn words_outside_brackets(name: Str) -> List<Text> {
+  var kept = "", depth = 0
+  for c in name.chars {
+    mark = plain_form(c)
+    if mark == '(' {
+      depth += 1
+      kept.push(' ')
+    } else if mark == ')' and depth > 0 {
+      depth -= 1
+    } else if depth == 0 {
+      kept.push_char(c)
+    }
+  }
+
+  visible_words(kept).map(word => copy word)
+}

@@ -59,42 +59,45 @@ pub fn listed_names(section: Str) -> List<Text> {
   items.map(item => tidied(item)).filter(name => not name.is_empty())
 }
 
-// There's always at least one part. A closing bracket with none open is an ordinary character.
+// The number of brackets that are open, on a walk through a text.
+type Nesting { depth: Int = 0 }
+
+// Steps over a character in its plain form, and returns whether that's outside every pair of
+// brackets. A closing bracket with none open is an ordinary character.
+fn Nesting.step(edit self, mark: Char) -> Bool {
+  was_outside = @depth == 0
+  if mark == '(' { @depth += 1 } else if mark == ')' and @depth > 0 { @depth -= 1 }
+
+  was_outside and @depth == 0
+}
+
+// There's always at least one part.
 fn split_outside_brackets(text: Str, separator: Char) -> List<Str> {
-  var parts = List<Str>(), start = 0, end = 0, depth = 0
+  var parts = List<Str>(), start = 0, end = 0, nesting = Nesting {}
   loop {
     at = text.skip(end, ordinary_ascii)
     (c, size) = text.decode_char(at) else break
     end = at + size
     mark = plain_form(c)
-    if mark == '(' {
-      depth += 1
-    } else if mark == ')' and depth > 0 {
-      depth -= 1
-    } else if mark == separator and depth == 0 {
+    is_outside = nesting.step(mark)
+    if is_outside and mark == separator {
       parts.push(text[start..at])
       start = end
     }
   }
 
-  if depth > 0 { fail Problem.open_bracket }
+  if nesting.depth > 0 { fail Problem.open_bracket }
   parts.push(text[start..])
   parts
 }
 
 // The words outside a name's brackets. Each aside leaves a space.
 pub fn words_outside_brackets(name: Str) -> List<Text> {
-  var kept = "", depth = 0
+  var kept = "", nesting = Nesting {}
   for c in name.chars {
     mark = plain_form(c)
-    if mark == '(' {
-      depth += 1
-      kept.push(' ')
-    } else if mark == ')' and depth > 0 {
-      depth -= 1
-    } else if depth == 0 {
-      kept.push_char(c)
-    }
+    is_outside = nesting.step(mark)
+    if is_outside { kept.push_char(c) } else if mark == '(' { kept.push(' ') }
   }
 
   visible_words(kept).map(word => copy word)

@@ -1,6 +1,6 @@
 import random { Rng }
 import unicode
-import ./lines { BadLine }
+import ./problems { BadLine }
 
 const spaces: List<Text> = [" ", "   ", "\t", "\u{a0}", "\u{2009}", "\u{3000}"]
 

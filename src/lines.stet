@@ -1,21 +1,13 @@
 // Divides a file into lines, and a line such as "Pesto: basil, garlic" into its title and names.
 import unicode
 import ./names { is_padding, ordinary_ascii, plain_form, tidied, visible_words }
-
-pub table Problem | message: Str {
-  not_utf8        | "the line isn't UTF-8"
-  no_ingredients  | "the recipe has no ingredients (write it on one line, as in Pesto: basil, garlic)"
-  unclear_title   | "it isn't clear which colon ends the title (keep only that one)"
-  open_bracket    | "a bracket is still open at the end of the recipe (close it on the same line)"
-}
-
-pub data BadLine { number: Int, problem: Problem }
+import ./problems { BadLine, Problem }
 
 // `title` has the text before each colon, so it's empty if there's no title.
-pub data Line { number: Int, title: List<Str>, names: List<Text> }
+pub data Line { title: List<Str>, names: List<Text> }
 
 // Passes on each line of a file of recipes or a pantry, apart from blank lines and comments.
-pub fn each_line<E>(contents: [u8], handle: fn(Line) fails E) {
+pub fn each_line(contents: [u8], handle: fn(Line) fails Problem) {
   var number = 0
 
   // Files that were joined together may have a byte-order mark on any line.
@@ -28,8 +20,7 @@ pub fn each_line<E>(contents: [u8], handle: fn(Line) fails E) {
       trimmed = unicode.trim_where(line, is_padding)
       if trimmed.is_empty() or trimmed.starts_with("#") { continue }
 
-      parsed = parse_line(line, number) catch problem { fail BadLine { number, problem } }
-      handle(parsed)
+      handle(parse_line(line)) catch problem { fail BadLine { number, problem } }
     }
   }
 }
@@ -40,7 +31,7 @@ fn is_other_line_break(c: Char) -> Bool {
 }
 
 // The title ends at the last colon, since titles have colons more often than ingredients do.
-fn parse_line(line: Str, number: Int) -> Line {
+fn parse_line(line: Str) -> Line {
   var sections = split_outside_brackets(line, ':')
   last = sections.size - 1
 
@@ -51,7 +42,7 @@ fn parse_line(line: Str, number: Int) -> Line {
 
   names = listed_names(sections.remove(last))
   if names.is_empty() { fail Problem.no_ingredients }
-  Line { number, title: sections, names }
+  Line { title: sections, names }
 }
 
 pub fn listed_names(section: Str) -> List<Text> {

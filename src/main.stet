@@ -11,12 +11,12 @@ import ./failure { bad_argument, bad_line }
 import ./index
 import ./inputs { Input }
 import ./layout
-import ./lines { BadLine }
 import ./naming
 import ./output
 import ./pairings { Percent, RecipeCount, Threshold }
-import ./pantry { BadEntry, Pantry }
+import ./pantry { Pantry }
 import ./poster { Caption }
+import ./problems { BadLine }
 
 // Draws an SVG poster of the ingredients that often appear together. Each line of the input is a
 // recipe, such as "Pesto: basil, garlic, pine nuts".
@@ -45,10 +45,6 @@ Options is cli.Cli {
 
 const max_uncrowded_curves = 1000
 
-fn refused_line(input: Input, number: Int, message: Str) -> failure.Failure {
-  bad_line("{input.name()}, line {number}: {message}")
-}
-
 fn add_input(input: Input, edit own_names: Pantry, edit book: Cookbook) {
   contents = input.read()
   {
@@ -56,11 +52,8 @@ fn add_input(input: Input, edit own_names: Pantry, edit book: Cookbook) {
       :pantry => own_names.read(contents)
       :recipes => book.read(contents)
     }
-  } catch e {
-    fail match e {
-      BadLine(bad) => refused_line(input, bad.number, bad.problem.message)
-      BadEntry(bad) => refused_line(input, bad.number, bad.problem.message())
-    }
+  } catch BadLine { number, problem } {
+    fail bad_line("{input.name()}, line {number}: {problem.message()}")
   }
 }
 

@@ -17,7 +17,7 @@ test "input that can't be used is named, and nothing is printed" with scenarios 
     expect run_command("", input: [0xff])
       == refusal(1, "standard input, line 1: the line isn't UTF-8")
     expect run_command("pesto bad")
-      == refusal(1, "bad, line 2: {lines.Problem.no_ingredients.message}")
+      == refusal(1, "bad, line 2: {problems.Problem.no_ingredients.message()}")
   })
 }
 
@@ -312,7 +312,7 @@ test "--names is refused with --out, and prints nothing after a bad line" with s
     expect result.exit_code == 2 and result.stdout == "" and result.stderr.contains("--out")
     expect read_file("names.txt") is none
     expect run_command("--names pesto bad")
-      == refusal(1, "bad, line 2: {lines.Problem.no_ingredients.message}")
+      == refusal(1, "bad, line 2: {problems.Problem.no_ingredients.message()}")
   })
 }
 
@@ -343,7 +343,7 @@ test "a pantry that can't be used is named" with scenarios {
   with_tool(() => {
     expect run_command("pesto --pantry x") == refusal(2, "\"x\": no such file or folder")
     expect run_command("pesto --pantry bad")
-      == refusal(1, "bad, line 2: {lines.Problem.no_ingredients.message}")
+      == refusal(1, "bad, line 2: {problems.Problem.no_ingredients.message()}")
 
     write_file("pantry.txt", "onion: scallion\nscallion: spring onion\n")
     expect run_command("--pantry pantry.txt --names", input: "onion, egg\n")
@@ -716,7 +716,7 @@ test "thresholds that are met exactly are met" with scenarios {
 test "a missing folder is reported after a bad line, and before a bad --grid" with scenarios {
   with_tool(() => {
     expect run_command("-n 1 -o nofolder/p.svg", input: pesto + "Toast:\n")
-      == refusal(1, "standard input, line 2: {lines.Problem.no_ingredients.message}")
+      == refusal(1, "standard input, line 2: {problems.Problem.no_ingredients.message()}")
 
     result = run_command("--grid 'basil, saffron' -n 1 -o nofolder/p.svg", input: pesto)
     expect result.exit_code == 3 and result.stdout == "" and result.stderr.contains("nofolder")

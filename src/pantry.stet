@@ -1,6 +1,7 @@
 // A cook's own names, from the files that --pantry gives.
 import ./lines { Line, each_line, listed_names }
 import ./names { Meaning, Name }
+import ./problems { Problem }
 
 // Names and fillers are held as their keys. `word_counts` has the length of each name, in words.
 pub type Pantry {
@@ -9,27 +10,10 @@ pub type Pantry {
   pub readonly word_counts: Set<Int> = Set(),
 }
 
-pub type Problem = bad_title | long_filler(Text) | clash(Text, earlier: Meaning)
-
-pub data BadEntry { number: Int, problem: Problem }
-
-pub fn Problem.message(self) -> Text {
-  match self {
-    :bad_title => "the title has to be exactly one name (as in tomato: passata)"
-    :long_filler(name) => "a filler has to be one word, and \"{name}\" isn't"
-    :clash(name, :counted(ingredient)) => "\"{name}\" already counts as \"{ingredient.drawn}\""
-    :clash(name, :left_out) => "\"{name}\" is already left out"
-  }
-}
-
 pub fn Pantry.new() -> Pantry { Pantry {} }
 
 // Adds the lines of one file.
-pub fn Pantry.read(edit self, contents: [u8]) {
-  each_line(contents, line => {
-    @add_line(line) catch problem { fail BadEntry { number: line.number, problem } }
-  })
-}
+pub fn Pantry.read(edit self, contents: [u8]) { each_line(contents, line => @add_line(line)) }
 
 fn Pantry.add_line(edit self, line: Line) {
   names = line.names.map(typed => Name(typed))

@@ -1,4 +1,4 @@
-import ./lines { BadLine }
+import ./problems { BadLine }
 import ./samples { pantry_of }
 
 // Each name's key, and how its ingredient is drawn.
@@ -30,11 +30,11 @@ test "a name may be repeated, and its ingredient is drawn as first typed" {
 
 test "a title is exactly one name" {
   title = each("", " . ", "onion, leek", "onion; leek", "onion: leek", "-, ~")
-  expect entries("egg\n{title}: scallion") fails BadEntry { number: 2, problem: :bad_title }
+  expect entries("egg\n{title}: scallion") fails BadLine { number: 2, problem: :bad_title }
 }
 
 test "a filler is one word" {
-  expect entries("~: ripe, very\u{a0}ripe") fails BadEntry {
+  expect entries("~: ripe, very\u{a0}ripe") fails BadLine {
     number: 1,
     problem: :long_filler("very ripe"),
   }
@@ -44,14 +44,14 @@ test "a name has one meaning, whichever line comes first" {
   lines = ["onion: Scallion", "leek: scallion", "scallion: spring onion", "-: scallion"]
   for first in lines {
     for second in lines.filter(other => other != first) {
-      expect entries("{first}\n{second}") fails BadEntry {
+      expect entries("{first}\n{second}") fails BadLine {
         number: 2,
         problem: :clash("scallion", _),
       }
     }
   }
 
-  expect entries(each("scallion\n-: scallion", "onion: scallion\nscallion")) fails BadEntry {
+  expect entries(each("scallion\n-: scallion", "onion: scallion\nscallion")) fails BadLine {
     number: 2,
     problem: :clash("scallion", _),
   }

@@ -8,9 +8,13 @@ pub type Ingredient = Size
 // This holds a set, so an ingredient that's listed twice counts once.
 pub data Recipe { ingredients: Set<Ingredient> }
 
-// A name that the recipes were typed with. It has no ingredient if it's left out.
+// A name that the cookbook had before it was renamed, and the ingredient that it's now a spelling
+// of. That's none if it was left out.
 pub data Spelling { text: Text, ingredient: Ingredient? }
 
+// As the recipes are read, each different name in them becomes an ingredient, so "egg" and "2 eggs"
+// are two. `rename` then merges and drops ingredients, and numbers them again. Before and after,
+// `names` has each ingredient's name as it's drawn.
 pub type Cookbook {
   pub readonly names: List<Text> = [],
   pub readonly recipes: List<Recipe> = [],
@@ -57,7 +61,8 @@ pub fn Cookbook.keyed_names(self) -> List<Name> {
   @by_key.map((key, ingredient) => Name { key, drawn: @names[ingredient] })
 }
 
-// Replaces each name with its meaning, and returns the old names in the order they were first met.
+// Replaces each name with its meaning. The result has a spelling for each former ingredient, at
+// that ingredient's position.
 pub fn Cookbook.rename(edit self, meanings: [Meaning]) -> List<Spelling> {
   require meanings.size == @names.size
 
@@ -115,10 +120,10 @@ pub spec fn are_among(spellings: [Spelling], ingredient_count: Int) -> Bool {
   }
 }
 
-spec fn Recipe.is_renumbered(self, typed: Recipe, spellings: [Spelling]) -> Bool {
+spec fn Recipe.is_renumbered(self, before: Recipe, spellings: [Spelling]) -> Bool {
   every ingredient: Ingredient {
-    @ingredients.has(ingredient) == any at in typed.ingredients {
-      at < spellings.size and spellings[at].ingredient == ingredient
+    @ingredients.has(ingredient) == any former in before.ingredients {
+      former < spellings.size and spellings[former].ingredient == ingredient
     }
   }
 }
@@ -127,8 +132,8 @@ fn Recipe.renumbered(self, spellings: [Spelling]) -> Recipe {
   claim result.is_renumbered(self, spellings)
 
   var ingredients = Set<Ingredient>()
-  for spelling in @ingredients {
-    if spellings[spelling].ingredient is some(ingredient) { _ = ingredients.add(ingredient) }
+  for former in @ingredients {
+    if spellings[former].ingredient is some(ingredient) { _ = ingredients.add(ingredient) }
   }
 
   Recipe { ingredients }

@@ -163,7 +163,7 @@ test "files share their ingredients" {
 
 test "renaming merges ingredients and leaves some out, but keeps every recipe" {
   var book = cookbook_of("Eggs, salt, EGG\nsalt\nmilk, eggs")
-  [_, _, egg, milk] = book.keyed_names() else panic("there are four spellings")
+  [_, _, egg, milk] = book.keyed_names() else panic("there are four names")
   spellings = book.rename([:counted(egg), :left_out, :counted(egg), :counted(milk)])
   expect book.names == ["egg", "milk"]
   expect book.recipes.map(recipe => recipe.ingredients.keys()) == [[0], [], [1, 0]]

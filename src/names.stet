@@ -6,7 +6,7 @@ pub data Name { key: Text, drawn: Text }
 
 pub fn Name.new(typed: Str) -> Name { Name { key: key_of(typed), drawn: as_drawn(typed) } }
 
-// What a spelling is to count as.
+// What a name is to count as.
 pub type Meaning = counted(Name) | left_out
 
 pub fn Meaning.key(self) -> Str? {

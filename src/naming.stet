@@ -1,16 +1,16 @@
-// Decides what each spelling in the recipes counts as.
+// Decides what each name in the recipes counts as.
 import ./names { Meaning, Name }
 import ./pantry { Pantry }
 import ./shortening { shortened }
 
-pub fn meanings(spellings: [Name], pantry: Pantry, is_bare: Bool) -> List<Meaning> {
+pub fn meanings(names: [Name], pantry: Pantry, is_bare: Bool) -> List<Meaning> {
   if not is_bare {
-    return spellings.map(name => pantry.meanings.get(name.key) else :counted(name))
+    return names.map(name => pantry.meanings.get(name.key) else :counted(name))
   }
 
-  names = spellings.map(spelling => shortened(spelling, pantry))
-  known = with_plurals_joined(names.filter_map(name => copy name), pantry)
-  names.map(name => if name is some(short) { copy known[short.key] } else { :left_out })
+  short_names = names.map(name => shortened(name, pantry))
+  known = with_plurals_joined(short_names.filter_map(name => copy name), pantry)
+  short_names.map(name => if name is some(short) { copy known[short.key] } else { :left_out })
 }
 
 // The meaning of each of these names and of the pantry's, by their keys.

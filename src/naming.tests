@@ -3,8 +3,8 @@ import ./samples { pantry_of }
 
 // What each name is drawn as with --bare, or "-" if it's left out.
 fn bare(names: Str, pantry_text: Str = "") -> Text {
-  spellings = listed_names(names).map(typed => Name(typed))
-  meanings(spellings, pantry_of(pantry_text), is_bare: true)
+  listed = listed_names(names).map(typed => Name(typed))
+  meanings(listed, pantry_of(pantry_text), is_bare: true)
     .map(meaning => if meaning is :counted(name) { copy name.drawn } else { "-" })
     .join(", ")
 }

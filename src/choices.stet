@@ -1,6 +1,6 @@
 // The grids that a cook asks for with --grid, and the reasons that a request can't be met.
 import ./cookbook { Cookbook, Ingredient }
-import ./diagram { is_dense_enough, min_grid_size, possible_pairings }
+import ./diagram { Fill, is_dense_enough, min_grid_size }
 import ./lines { listed_names }
 import ./names { Name }
 import ./pairings { Pairing, Percent }
@@ -11,7 +11,7 @@ pub type Refusal =
   | unpaired(name: Text)
   | in_two_grids(name: Text)
   | too_small(names: Text)
-  | too_sparse(names: Text, filled: Int, possible: Int)
+  | too_sparse(names: Text, fill: Fill)
 
 pub fn Refusal.message(self) -> Text {
   match self {
@@ -21,9 +21,9 @@ pub fn Refusal.message(self) -> Text {
       "\"{name}\" has no qualifying pairing, so try a lower --together or --overlap"
     :in_two_grids(name) => "\"{name}\" can't be in two grids"
     :too_small(names) => "\"{names}\" has fewer than three ingredients"
-    :too_sparse(names, filled, possible) => {
-      remedy = "so try --density {100 * filled / possible}"
-      "\"{names}\" has only {filled} of its {possible} possible pairings, {remedy}"
+    :too_sparse(names, fill) => {
+      remedy = "so try --density {fill.percent()}"
+      "\"{names}\" has only {fill.filled} of its {fill.possible} possible pairings, {remedy}"
     }
   }
 }
@@ -77,10 +77,8 @@ pub fn check(chosen: [Set<Ingredient>], names: [Text], pairings: [Pairing], dens
     }
 
     filled = pairings.count(each => group.has(each.first) and group.has(each.second))
-    possible = possible_pairings(group.size)
-    if 100 * filled < density * possible {
-      fail Refusal.too_sparse(names_of(group, names), filled, possible)
-    }
+    fill = Fill(filled, group.size)
+    if not fill.meets(density) { fail Refusal.too_sparse(names_of(group, names), fill) }
 
     taken.add_all(group)
   }

@@ -36,7 +36,10 @@ fn check_groups(groups: [List<Ingredient>], density: Percent) {
 
 test "a group is accepted at exactly the density, and refused just below it" {
   check_groups([[0, 1, 2, 3]], 50)
-  expect check_groups([[0, 1, 2, 3]], 51) fails :too_sparse("a, b, c, d", 3, 6)
+  expect check_groups([[0, 1, 2, 3]], 51) fails :too_sparse("a, b, c, d", Fill {
+    filled: 3,
+    possible: 6,
+  })
 }
 
 test "an ingredient's pairings may all be outside its group" {

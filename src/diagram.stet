@@ -11,7 +11,17 @@ pub data Diagram { grids: List<Grid>, curves: List<Pairing> }
 // A grid of two would only be a bulky way to draw one curve.
 pub const min_grid_size = 3
 
-pub fn possible_pairings(size: Int) -> Int { size * (size - 1) / 2 }
+// How many pairings a group of ingredients has, and how many it could have.
+pub data Fill { filled: Int, possible: Int }
+
+pub fn Fill.new(filled: Int, group_size: Int) -> Fill {
+  Fill { filled, possible: group_size * (group_size - 1) / 2 }
+}
+
+pub fn Fill.meets(self, density: Percent) -> Bool { 100 * @filled >= density * @possible }
+
+// This is rounded down, so it's the highest density that the group meets.
+pub fn Fill.percent(self) -> Int { 100 * @filled / @possible }
 
 pub spec fn Diagram.times_shown(self, pairing: Pairing) -> Int {
   @grids.sum(grid => grid.cells.count(cell => cell == pairing))
@@ -128,7 +138,7 @@ pub fn Diagram.new(pairings: [Pairing], cluster_of: [Int], density: Percent) -> 
     if rows.size < min_grid_size { continue }
 
     cells = diagram.curves.filter(pairing => is_inside(pairing, cluster_of, cluster))
-    if 100 * cells.size < density * possible_pairings(rows.size) { continue }
+    if not Fill(cells.size, rows.size).meets(density) { continue }
 
     arrange(edit rows, cells)
 

@@ -1,7 +1,7 @@
 // Draws one grid, tag or curve as SVG.
 import markup
 import ./blocks { Block, cell_size, name_padding }
-import ./diagram { possible_pairings }
+import ./diagram { Fill }
 import ./geometry { Point, Rect }
 import ./lettering { text_width }
 import ./pairings { Pairing }
@@ -85,12 +85,12 @@ pub fn Pen.grid(self, block: Block, cells: [Pairing], box: Rect, ink: Str) -> Ht
 }
 
 fn density_label(block: Block, filled: Int, ink: Str) -> Html {
-  possible = possible_pairings(block.rows.size)
+  fill = Fill(filled, block.rows.size)
   middle = block.name_band / 2
   """
     <g class='corner' text-anchor='middle' fill='{ink}'>
-    <text x='{middle}' y='{middle + 1}' font-size='22' font-weight='bold'>{100 * filled / possible}%</text>
-    <text x='{middle}' y='{middle + 16}' font-size='10'>{filled} of {possible}</text>
+    <text x='{middle}' y='{middle + 1}' font-size='22' font-weight='bold'>{fill.percent()}%</text>
+    <text x='{middle}' y='{middle + 16}' font-size='10'>{fill.filled} of {fill.possible}</text>
     </g>
     """
 }

@@ -17,7 +17,7 @@ type Search {
 }
 
 // Returns a cluster number for each ingredient. They count up from 0 with no gaps.
-pub fn propose(pairings: [Pairing], ingredient_count: Size, density: Percent) -> List<Int> {
+fn propose(pairings: [Pairing], ingredient_count: Size, density: Percent) -> List<Int> {
   claim every cluster in result { cluster >= 0 }
 
   var partners = List.filled(ingredient_count, List<Int>())

@@ -39,7 +39,8 @@ pub fn Network.pairings(self) -> List<Pairing> {
 pub fn Network.parts(self, density: Percent) -> Parts {
   found = @pairings()
   names = List.filled_by(@size, each => "name{"x".repeat(each)}")
-  Parts(Diagram(found, clusters.propose(found, @size, density), density), names)
+  cluster_of = clusters.propose_around([], found, @size, density)
+  Parts(Diagram(found, cluster_of, density), names)
 }
 
 pub fn pantry_of(contents: Str) -> Pantry {

@@ -3,7 +3,7 @@ import markup
 import ./blocks { Block, cell_size, name_padding }
 import ./diagram { Fill }
 import ./geometry { Point, Rect }
-import ./lettering { text_width }
+import ./lettering { size_to_fit }
 import ./pairings { Pairing }
 import ./routes { Route }
 
@@ -95,24 +95,25 @@ fn density_label(block: Block, filled: Int, ink: Str) -> Html {
     """
 }
 
-// From 1,000, it's in thousands or millions, rounded down, with one decimal below ten.
-fn short_count(recipes: Int) -> Text {
-  if recipes < 1000 { return "{recipes}" }
+// The text for a cell's count, and its font size. From 1,000, it's in thousands or millions,
+// rounded down, with one decimal below ten.
+fn count_label(recipes: Int) -> (Text, Int) {
+  // Three digits always fit at the full size, which saves measuring most cells.
+  if recipes < 1000 { return ("{recipes}", count_size) }
 
   (unit, letter) = if recipes < 1_000_000 { (1000, 'k') } else { (1_000_000, 'M') }
   whole = recipes / unit
-  if whole < 10 { "{whole}.{recipes % unit * 10 / unit}{letter}" } else { "{whole}{letter}" }
+  decimal: Text = if whole < 10 { ".{recipes % unit * 10 / unit}" } else { "" }
+  label = "{whole}{decimal}{letter}"
+  size = min(count_size, size_to_fit(label, count_room))
+  (label, size)
 }
-
-// Three digits always fit at the full size, but "999k" and "1.2M" don't.
-fn size_to_fit(label: Str) -> Int { min(count_size, count_room * 1000 / text_width(label, 1000)) }
 
 // A filled cell shows its count.
 pub fn Pen.cell(self, left: Int, top: Int, recipes: Int, ink: Str) -> Html {
   opacity = 0.25 + 0.75 * @strength(recipes)
   digit_color = if opacity > 0.72 { "white" } else { text_color }
-  label = short_count(recipes)
-  size = if recipes < 1000 { count_size } else { size_to_fit(label) }
+  (label, size) = count_label(recipes)
   count: Html = "<text x='{left + cell_size / 2}' y='{top + 10 + size / 2}' font-size='{size}' text-anchor='middle' fill='{digit_color}'>{label}</text>"
 
   "<rect x='{left + 1}' y='{top + 1}' width='{cell_size - 2}' height='{cell_size - 2}' rx='3' fill='{ink}' fill-opacity='{opacity.to_fixed(2)}'/>{count}"

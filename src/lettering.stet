@@ -1,7 +1,10 @@
 // Estimates how wide a text will be, since an SVG's viewer chooses the font.
 import unicode
 
-// Helvetica's and Arial's widths from ' ' to '~', in thousandths of the font's size.
+// Widths are measured in units, and the font's size is this many of them.
+const units_per_em = 1000
+
+// Helvetica's and Arial's widths from ' ' to '~'.
 const ascii_widths = [
   278, 278, 355, 556, 556, 889, 667, 191, 333, 333, 389, 584, 278, 333, 278, 278,
   556, 556, 556, 556, 556, 556, 556, 556, 556, 556, 278, 278, 584, 584, 584, 556,
@@ -28,14 +31,22 @@ fn width_of(c: Char) -> Int {
   if is_narrow { 700 } else { 1060 }
 }
 
-pub fn text_width(text: Str, font_size: Int) -> Int {
-  var thousandths = 0
+fn width_in_units(text: Str) -> Int {
+  var units = 0
   unaccented = unicode.nfd(text)
-  for c in unaccented.chars { thousandths += width_of(c) }
+  for c in unaccented.chars { units += width_of(c) }
 
-  (thousandths * font_size).ceil_div(1000)
+  units
 }
+
+pub fn text_width(text: Str, font_size: Int) -> Int {
+  (width_in_units(text) * font_size).ceil_div(units_per_em)
+}
+
+// The largest font size at which the text is no wider than `room`.
+pub fn size_to_fit(text: Str, room: Int) -> Int { room * units_per_em / width_in_units(text) }
 
 expect text_width("jalapeño", 13) == text_width("jalapeno", 13)
 expect text_width("dill", 100) == 123
+expect size_to_fit("dill", 123) == 100 and size_to_fit("dill", 122) == 99
 expect text_width("豆腐", 10) >= 20

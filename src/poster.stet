@@ -19,6 +19,14 @@ const heading_height = 150
 const key_width = 780
 const key_height = 140
 
+// The counts of recipes at the two ends of the shading.
+type Scale { fewest: Int, full_strength: Int }
+
+type Heading { title: Str, summary: Text }
+
+// The shifts move the figure from its own coordinates to the page's.
+type Page { width: Int, height: Int, key_top: Int, shift_x: Int, shift_y: Int }
+
 // The part of the page between the heading and the key.
 type Figure { shapes: Html, bounds: Rect }
 
@@ -32,54 +40,74 @@ pub fn render(book: Cookbook, diagram: Diagram, caption: Caption) -> Text {
   proved require every grid in diagram.grids { grid.is_filled_to(caption.density) }
   proved require diagram.has_cells_in_place(), diagram.repeats_no_row()
 
-  counts = (diagram.grids.flat_map(grid => copy grid.cells) + diagram.curves).map(
-    pairing => pairing.recipes
-  )
-  fewest = counts.min() else caption.threshold.together
-
-  // The top of the scale isn't the largest count, or salt and pepper would leave all the rest pale.
-  full_strength = counts.sorted().get(counts.size * 98 / 100) else fewest
-  pen = Pen { names: book.names, full_strength }
+  scale = Scale(diagram, caption.threshold)
+  pen = Pen { names: book.names, full_strength: scale.full_strength }
   parts = Parts(diagram, book.names)
-  figure = if counts.is_empty() {
+  figure = if parts.blocks.is_empty() {
     empty_figure()
   } else {
     draw_figure(diagram, parts, layout.best(parts), pen)
   }
 
+  heading = Heading { title: caption.title, summary: summary_of(book, diagram, parts) }
+  draw_page(heading, figure, draw_key(pen, scale, caption)).xml()
+}
+
+fn Scale.new(diagram: Diagram, threshold: Threshold) -> Scale {
+  shown = diagram.grids.flat_map(grid => copy grid.cells) + diagram.curves
+  counts = shown.map(pairing => pairing.recipes).sorted()
+  fewest = counts.first() else threshold.together
+
+  // The top of the scale isn't the largest count, or salt and pepper would leave all the rest pale.
+  Scale { fewest, full_strength: counts.get(counts.size * 98 / 100) else fewest }
+}
+
+fn summary_of(book: Cookbook, diagram: Diagram, parts: Parts) -> Text {
   paired = parts.blocks.sum(block => block.rows.size)
-  cell_count = counts.size - diagram.curves.size
+  cell_count = diagram.grids.sum(grid => grid.cells.size)
   grids = diagram.grids.size.with_noun("grid", "grids")
-  summary = [
+  [
     book.recipes.size.with_noun("recipe", "recipes"),
     "{paired.with_commas()} of {book.names.size.with_noun("ingredient", "ingredients")} paired",
     "{cell_count.with_noun("pairing", "pairings")} in {grids}",
     diagram.curves.size.with_noun("curve", "curves"),
   ].join(" · ")
+}
 
-  heading_width = max(text_width(caption.title, title_size), text_width(summary, summary_size))
-  inner_width = max(figure.bounds.width(), max(heading_width, key_width))
-  width = inner_width + 2 * margin
-  key_top = heading_height + figure.bounds.height() + 28
-  height = key_top + key_height
-  shift_x = (width - figure.bounds.width()) / 2 - figure.bounds.left
-  page: Html = """
+// The page is just wide enough for its widest part, and the figure is centered on it.
+fn Page.new(heading: Heading, figure: Rect) -> Page {
+  heading_width =
+    max(text_width(heading.title, title_size), text_width(heading.summary, summary_size))
+  width = max(figure.width(), max(heading_width, key_width)) + 2 * margin
+  key_top = heading_height + figure.height() + 28
+  Page {
+    width,
+    height: key_top + key_height,
+    key_top,
+    shift_x: (width - figure.width()) / 2 - figure.left,
+    shift_y: heading_height - figure.top,
+  }
+}
+
+fn draw_page(heading: Heading, figure: Figure, key: Html) -> Html {
+  Page { width, height, key_top, shift_x, shift_y } = Page(heading, figure.bounds)
+  inner_width = width - 2 * margin
+  """
     <svg xmlns='http://www.w3.org/2000/svg' width='{width}' height='{height}' viewBox='0 0 {width} {height}' font-family='Helvetica, Arial, Liberation Sans, sans-serif' font-size='{name_size}' fill='{text_color}'>
-    <title>{caption.title}</title>
+    <title>{heading.title}</title>
     <rect width='{width}' height='{height}' fill='{paper}'/>
-    <text x='{margin}' y='78' font-size='{title_size}'>{caption.title}</text>
-    <text x='{margin}' y='106' font-size='{summary_size}' fill='{neutral}'>{summary}</text>
+    <text x='{margin}' y='78' font-size='{title_size}'>{heading.title}</text>
+    <text x='{margin}' y='106' font-size='{summary_size}' fill='{neutral}'>{heading.summary}</text>
     <path d='M{margin} 124h{inner_width}M{margin} {key_top}h{inner_width}' stroke='{neutral}' stroke-opacity='0.4'/>
-    <g class='figure' transform='translate({shift_x} {heading_height - figure.bounds.top})'>
+    <g class='figure' transform='translate({shift_x} {shift_y})'>
     {figure.shapes}
     </g>
     <g class='key' transform='translate({margin} {key_top + 20})'>
-    {draw_key(pen, fewest, caption)}
+    {key}
     </g>
     </svg>
 
     """
-  page.xml()
 }
 
 // This is more than the opening tag of any poster needs.
@@ -137,8 +165,9 @@ fn empty_figure() -> Figure {
   }
 }
 
-fn draw_key(pen: Pen, fewest: Int, caption: Caption) -> Html {
-  var counts: List<Int> = [fewest, fewest + (pen.full_strength - fewest) / 2, pen.full_strength]
+fn draw_key(pen: Pen, scale: Scale, caption: Caption) -> Html {
+  Scale { fewest, full_strength } = scale
+  var counts: List<Int> = [fewest, fewest + (full_strength - fewest) / 2, full_strength]
   counts.dedup()
   swatches = List.filled_by(counts.size, at => pen.cell(at * cell_size, 0, counts[at], grid_ink(0)))
   together = caption.threshold.together.with_noun("recipe", "recipes")

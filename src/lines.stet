@@ -56,10 +56,13 @@ type Nesting { depth: Int = 0 }
 // Steps over a character in its plain form, and returns whether that's outside every pair of
 // brackets. A closing bracket with none open is an ordinary character.
 fn Nesting.step(edit self, mark: Char) -> Bool {
-  was_outside = @depth == 0
-  if mark == '(' { @depth += 1 } else if mark == ')' and @depth > 0 { @depth -= 1 }
+  match mark {
+    '(' => @depth += 1
+    ')' if @depth > 0 => @depth -= 1
+    else => return @depth == 0
+  }
 
-  was_outside and @depth == 0
+  false
 }
 
 // There's always at least one part.

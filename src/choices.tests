@@ -1,27 +1,21 @@
 import ./naming
 import ./pantry { Pantry }
-import ./samples { all_paired }
-
-fn book_of(recipes: Str) -> Cookbook {
-  var book = Cookbook()
-  book.read(recipes)
-  book
-}
+import ./samples { all_paired, cookbook_of }
 
 test "names are separated and compared as in a recipe, and a repeated one counts once" {
-  book = book_of("Dip: salt, za’atar, olive oil, tomatoes (ripe, 1:2), #1 flour")
+  book = cookbook_of("Dip: salt, za’atar, olive oil, tomatoes (ripe, 1:2), #1 flour")
   request = "#1 Flour、 ZA'ATAR.;, olive\n oil，tomatoes （ripe; 1：2), za\u{ad}‘atar,"
   expect look_up(request, book) == Set.of([1, 2, 3, 4])
 }
 
 test "a request has no title, and its brackets have to be closed" {
-  book = book_of("Pesto: basil, garlic, pine nuts")
+  book = cookbook_of("Pesto: basil, garlic, pine nuts")
   expect look_up("Pesto: basil, garlic, pine nuts", book) fails :unknown("pesto: basil")
   expect look_up("basil (torn, garlic", book) fails :open_bracket("basil (torn, garlic")
 }
 
 test "any ingredient can be asked for by the name that it's listed under" (typed: Text) {
-  var book = book_of("2 eggs, 1 egg, {typed}, 2 g {typed} (x) diced") catch _ { return }
+  var book = cookbook_of("2 eggs, 1 egg, {typed}, 2 g {typed} (x) diced") catch _ { return }
   _ = book.rename(naming.meanings(book.keyed_names(), Pantry(), each(false, true)))
   for ingredient, name in book.names { expect look_up(name, book).keys() == [ingredient] }
 }

@@ -1,6 +1,7 @@
 import random { Rng }
 import unicode
 import ./problems { BadLine }
+import ./samples { cookbook_of }
 
 const spaces: List<Text> = [" ", "   ", "\t", "\u{a0}", "\u{2009}", "\u{3000}"]
 
@@ -31,12 +32,6 @@ const invisibles: List<Text> = [
   "\u{fe0f}",
   "\u{feff}",
 ]
-
-fn cookbook_of(contents: [u8]) -> Cookbook {
-  var book = Cookbook()
-  book.read(contents)
-  book
-}
 
 // Each recipe's ingredients, joined by "+".
 fn lists(contents: [u8]) -> List<Text> {
@@ -197,14 +192,14 @@ test "any text is either refused or gives recipes of named ingredients" (text: T
 }
 
 // These are all different ingredients, though some differ only by a space, an accent or a mark.
-const pantry: List<Text> = [
+const distinct_names: List<Text> = [
   "egg", "egg plant", "eggplant", "pate", "pâté", "crème fraîche",
   "weißwurst", "ανανάς", "nước mắm", "豆腐",
   "za'atar", "zaatar", "st. agur", "st agur", "egg (raw, 1:2)",
 ]
 
-type Shelf = Int where 0 <= it < 15
-type Listed = List<Shelf> where it.size > 0
+type Position = Int where 0 <= it < 15
+type Listed = List<Position> where it.size > 0
 
 // What cooks add to a list.
 const asides: List<Text> = [
@@ -218,11 +213,11 @@ test "no listed ingredient is quietly dropped, wherever an aside stands" (
   listed: Listed,
   seed: u8,
 ) {
-  var items = listed.map(shelf => copy pantry[shelf])
+  var items = listed.map(at => copy distinct_names[at])
   items.insert(Int(seed) % (items.size + 1), each(asides))
   title = each("Pie", "Hot, sour soup", "Soup: the sequel")
   book = cookbook_of("{title}: {items.join(", ")}") catch BadLine(_) { return }
-  for shelf in listed { expect book.names.has(pantry[shelf]) }
+  for at in listed { expect book.names.has(distinct_names[at]) }
 }
 
 // Up to three spaces and invisible characters.
@@ -257,11 +252,11 @@ test "an ingredient has one number of its own, however it's typed" (
   recipes: List<Listed>,
   seed: u32,
 ) {
-  var rng = random.new(seed), text = "", first_seen = List<Shelf>()
+  var rng = random.new(seed), text = "", first_seen = List<Position>()
   for listed in recipes {
-    for shelf in listed {
-      text.add("{respelled(pantry[shelf], edit rng)},")
-      _ = first_seen.push_unique(shelf)
+    for at in listed {
+      text.add("{respelled(distinct_names[at], edit rng)},")
+      _ = first_seen.push_unique(at)
     }
 
     for rest in ["", "", "# salt, pepper"] {
@@ -279,13 +274,14 @@ test "an ingredient has one number of its own, however it's typed" (
 fn bracketed(edit rng: Rng) -> Text {
   var text = "("
   for _ in 0..rng.below(5) {
-    text.add(if rng.chance(0.2) { bracketed(edit rng) } else { one_of(fillers, edit rng) })
+    text.add(if rng.chance(0.2) { bracketed(edit rng) } else { one_of(scraps, edit rng) })
   }
 
   text + ")"
 }
 
-const fillers: List<Text> = ["a", "a b", "豆", ",", ", ", ":", ".", "#"]
+// What might be typed inside brackets.
+const scraps: List<Text> = ["a", "a b", "豆", ",", ", ", ":", ".", "#"]
 
 // The words, perhaps with brackets or a stray closing one on either side.
 fn annotated(words: Str, edit rng: Rng) -> Text {
@@ -304,14 +300,14 @@ test "each listed ingredient is counted whole and once, whatever is in brackets"
   seed: u32,
 ) {
   var rng = random.new(seed)
-  names = listed.map(shelf => annotated(pantry[shelf], edit rng))
+  names = listed.map(at => annotated(distinct_names[at], edit rng))
   line = annotated_title(edit rng) + (names + names).join(", ")
   expect lists(line) == [Set.of(names).keys().join("+")]
 }
 
 test "a recipe is refused if a bracket stays open, wherever that is" (listed: Listed, seed: u32) {
   var rng = random.new(seed)
-  names = listed.map(shelf => "{pantry[shelf]} {bracketed(edit rng)}")
+  names = listed.map(at => "{distinct_names[at]} {bracketed(edit rng)}")
   var line = "Pie {bracketed(edit rng)}: {names.join(", ")}".char_list().map(c => "{c}")
   line.insert(rng.below(line.size + 1), "(")
   text = "egg\n{line.join("")}{one_of(line_ends, edit rng)}milk)"
@@ -339,7 +335,7 @@ fn with_any_marks(text: Str, edit rng: Rng) -> Text {
 
 test "any line means the same, whichever marks it's typed with" (seed: u32) {
   var rng = random.new(seed)
-  pieces = marks.map(ways => copy ways[0]) + fillers
+  pieces = marks.map(ways => copy ways[0]) + scraps
   for _ in 0..100 {
     line = List.filled_by(rng.below(10), _ => one_of(pieces, edit rng)).join("")
     retyped = with_any_marks(line, edit rng)

@@ -1,8 +1,8 @@
 import ./names { Meaning }
+import ./samples { cookbook_of }
 
 fn list_of(recipes: Str) -> Text {
-  var book = Cookbook()
-  book.read(recipes)
+  var book = cookbook_of(recipes)
   spellings = book.rename(book.keyed_names().map(name => Meaning.counted(name)))
   render(book, spellings)
 }
@@ -17,8 +17,7 @@ test "a count has no separator, and no recipes make no list" {
 }
 
 test "spellings are in the order first met, and those left out come last" {
-  var book = Cookbook()
-  book.read("water, eggs, salt, egg\negg")
+  var book = cookbook_of("water, eggs, salt, egg\negg")
   egg = Meaning.counted(book.keyed_names()[3])
   spellings = book.rename([:left_out, egg, :left_out, egg])
   expect render(book, spellings) == "2\tegg\teggs, egg\n0\t-\twater, salt\n"

@@ -1,5 +1,6 @@
 // These tests run the real main on a simulated machine.
 import server/scenarios { CommandResult, read_file, run_command, write_file }
+import ./samples { cookbook_of }
 
 const pesto = "Pesto: basil, garlic, pine nuts\n"
 
@@ -137,8 +138,7 @@ test "an input is safe wherever it stands among the others" with scenarios {
 }
 
 fn has_bad_line(recipes: Str) -> Bool {
-  var book = Cookbook()
-  book.read(recipes) catch BadLine(_) { return true }
+  _ = cookbook_of(recipes) catch BadLine(_) { return true }
   false
 }
 

@@ -1,7 +1,8 @@
-// Networks of pairings and pantries, for the tests of several modules.
+// Cookbooks, pantries and networks of pairings, for the tests of several modules.
 import random
 import ./blocks { Parts }
 import ./clusters
+import ./cookbook { Cookbook }
 import ./diagram { Diagram }
 import ./pairings { Pairing, Percent }
 import ./pantry { Pantry }
@@ -41,6 +42,12 @@ pub fn Network.parts(self, density: Percent) -> Parts {
   names = List.filled_by(@size, each => "name{"x".repeat(each)}")
   cluster_of = clusters.propose_around([], found, @size, density)
   Parts(Diagram(found, cluster_of, density), names)
+}
+
+pub fn cookbook_of(contents: [u8]) -> Cookbook {
+  var book = Cookbook()
+  book.read(contents)
+  book
 }
 
 pub fn pantry_of(contents: Str) -> Pantry {

@@ -1,5 +1,4 @@
-import ./cookbook
-import ./samples { pantry_of }
+import ./samples { cookbook_of, pantry_of }
 
 // The name that's drawn, or "" if the item is left out.
 fn short(typed: Str, pantry_text: Str = "") -> Text {
@@ -70,8 +69,7 @@ test "the pantry's name with the most words is used, and then the leftmost" {
 }
 
 test "any shortened name is drawn with all its words, and can't be shortened again" (typed: Text) {
-  var book = cookbook.Cookbook()
-  book.read("2 g {typed} (x) diced") catch _ { return }
+  book = cookbook_of("2 g {typed} (x) diced") catch _ { return }
   for name in book.keyed_names() {
     once = shortened(name, Pantry()) else continue
     expect unicode.words(once.key).size == unicode.words(once.drawn).size

@@ -1,5 +1,6 @@
 // These tests run the real main on a simulated machine.
 import server/scenarios { CommandResult, read_file, run_command, write_file }
+import ./problems { Problem }
 import ./samples { cookbook_of }
 
 const pesto = "Pesto: basil, garlic, pine nuts\n"
@@ -12,13 +13,36 @@ fn refusal(exit_code: u8, message: Str) -> CommandResult {
   CommandResult { exit_code, stderr: "pairing-blocks: {message}\n" }
 }
 
+// `place` is a file and a line, as in "bad, line 2".
+fn refused_line(place: Str, problem: Problem) -> CommandResult {
+  refusal(1, "{place}: {problem.message()}")
+}
+
+// What's printed for --names, given each line's fields with " | " between them.
+fn listed(lines: [Str]) -> CommandResult {
+  CommandResult { stdout: lines.map(line => line.replace(" | ", "\t") + "\n").join("") }
+}
+
+const no_pair_hint = "pairing-blocks: no pair qualifies, so try a lower --together or --overlap\n"
+
+// Runs a command that has to save a poster, and say nothing but `stderr`.
+fn saved_poster(arguments: Str, recipes: [u8], stderr: Str = "") -> Text {
+  expect run_command("{arguments} -o poster.svg", input: recipes) == CommandResult { stderr }
+  read_file("poster.svg") else panic("the poster wasn't saved")
+}
+
+// Runs a command that has to be refused, and save no poster.
+fn expect_refused(arguments: Str, recipes: [u8], expected: CommandResult) {
+  expect run_command("{arguments} -o poster.svg", input: recipes) == expected
+  expect read_file("poster.svg") is none
+}
+
 test "input that can't be used is named, and nothing is printed" with scenarios {
   with_tool(() => {
     expect run_command("pesto x") == refusal(2, "\"x\": no such file or folder")
     expect run_command("", input: [0xff])
       == refusal(1, "standard input, line 1: the line isn't UTF-8")
-    expect run_command("pesto bad")
-      == refusal(1, "bad, line 2: {problems.Problem.no_ingredients.message()}")
+    expect run_command("pesto bad") == refused_line("bad, line 2", :no_ingredients)
   })
 }
 
@@ -51,30 +75,13 @@ test "a poster with no pairings says so" with scenarios {
   })
 }
 
-// Returns the poster that's saved for recipes in which no pair qualifies.
-fn unpaired_poster(together: Int, recipes: Str) -> Text {
-  expect run_command("-n {together} -o poster.svg", input: recipes) == CommandResult {
-    stderr: "pairing-blocks: no pair qualifies, so try a lower --together or --overlap\n",
-  }
-
-  read_file("poster.svg") else panic("the poster wasn't saved")
-}
-
-// Returns the message for recipes with a bad line.
-fn complaint(recipes: Str) -> Text {
-  result = run_command("-n 1 -o poster.svg", input: recipes)
-  expect result.exit_code == 1 and result.stdout == "" and read_file("poster.svg") is none
-  result.stderr
-}
-
 test "brackets keep an ingredient whole on the poster" with scenarios {
   with_tool(() => {
     salad = "Salad: tomatoes (ripe (red, not green), diced; cold)\n"
-    expect unpaired_poster(1, salad).contains("0 of 1 ingredient paired")
+    expect saved_poster("-n 1", salad, no_pair_hint).contains("0 of 1 ingredient paired")
 
     sour = "# sours (the best\n1) Sour: whiskey, lemon, syrup (1:1)\n"
-    expect run_command("-n 1 -o poster.svg", input: sour) == CommandResult {}
-    poster = read_file("poster.svg") else panic("the poster wasn't saved")
+    poster = saved_poster("-n 1", sour)
     expect poster.contains("3 of 3 ingredients paired · 3 pairings in 1 grid")
     for name in ["whiskey", "lemon", "syrup (1:1)"] { expect poster.contains(">{name}</text>") }
   })
@@ -82,34 +89,36 @@ test "brackets keep an ingredient whole on the poster" with scenarios {
 
 test "a bracket that's left open is a bad line" with scenarios {
   with_tool(() => {
-    message = complaint("Pesto: basil, garlic\nSalad: tomatoes (ripe,\ndiced), basil\n")
-    expect message.starts_with("pairing-blocks: standard input, line 2: ")
-    expect message.contains("bracket")
+    recipes = "Pesto: basil, garlic\nSalad: tomatoes (ripe,\ndiced), basil\n"
+    open = "a bracket is still open at the end of the recipe (close it on the same line)"
+    expect_refused("-n 1", recipes, refusal(1, "standard input, line 2: {open}"))
   })
 }
 
 test "the marks may be mixed, and a bad line is as bad in any of them" with scenarios {
   with_tool(() => {
-    expect complaint("Pie: flour; butter; filling: apples\n").contains("colon")
+    unclear = "it isn't clear which colon ends the title (keep only that one)"
+    pie = "Pie: flour; butter; filling: apples\n"
+    expect_refused("-n 1", pie, refusal(1, "standard input, line 1: {unclear}"))
 
     grains = "Rice: water (1:2), salt\nOats: milk （1：2), salt\nBarley: stock (1:2), salt\n"
-    expect unpaired_poster(2, grains).contains("0 of 4 ingredients paired")
+    expect saved_poster("-n 2", grains, no_pair_hint).contains("0 of 4 ingredients paired")
   })
 }
 
 test "a full stop or an apostrophe doesn't make another ingredient" with scenarios {
   with_tool(() => {
-    expect complaint("麻婆豆腐：，、；،;。\n").contains("ingredients")
+    empty = "the recipe has no ingredients (write it on one line, as in Pesto: basil, garlic)"
+    expect_refused("-n 1", "麻婆豆腐：，、；،;。\n", refusal(1, "standard input, line 1: {empty}"))
 
     repeats = "Dip: za’atar, Za'atar., za‘atar . ., ...\n豆腐，豆腐。\n"
-    expect unpaired_poster(1, repeats).contains("0 of 2 ingredients paired")
+    expect saved_poster("-n 1", repeats, no_pair_hint).contains("0 of 2 ingredients paired")
   })
 }
 
 test "a saved poster is the same as a printed one" with scenarios {
   with_tool(() => {
-    expect run_command("pesto -n 1 -o poster.svg") == CommandResult {}
-    expect read_file("poster.svg") == run_command("-n 1", input: pesto).stdout
+    expect saved_poster("pesto -n 1", "") == run_command("-n 1", input: pesto).stdout
   })
 }
 
@@ -119,8 +128,7 @@ test "saving never replaces recipes, and a failed run leaves the old poster" wit
       == refusal(2, "the poster would replace the recipes in ./pesto")
     expect read_file("pesto") == pesto
 
-    expect run_command("pesto -o poster.svg").exit_code == 0
-    before = read_file("poster.svg")
+    before = saved_poster("pesto", "", no_pair_hint)
     expect run_command("bad -o poster.svg").exit_code == 1
     expect read_file("poster.svg") == before
     expect run_command("pesto -o nowhere/poster.svg").exit_code == 3
@@ -281,12 +289,7 @@ test "a count of 1,000 or more is in its cells and in the key" with scenarios {
   })
 }
 
-// What's printed for --names, given each line's fields with " | " between them.
-fn listed(lines: [Str]) -> CommandResult {
-  CommandResult { stdout: lines.map(line => line.replace(" | ", "\t") + "\n").join("") }
-}
-
-test "--names lists today's ingredients, with no hint" with scenarios {
+test "--names lists each ingredient as it's typed, with no hint" with scenarios {
   recipes = """
     Salad: Tomatoes (ripe, diced), BASIL, basil., 2 eggs
     # a comment
@@ -311,8 +314,7 @@ test "--names is refused with --out, and prints nothing after a bad line" with s
     result = run_command("--names -o names.txt", input: "onion, egg\n")
     expect result.exit_code == 2 and result.stdout == "" and result.stderr.contains("--out")
     expect read_file("names.txt") is none
-    expect run_command("--names pesto bad")
-      == refusal(1, "bad, line 2: {problems.Problem.no_ingredients.message()}")
+    expect run_command("--names pesto bad") == refused_line("bad, line 2", :no_ingredients)
   })
 }
 
@@ -342,8 +344,7 @@ test "the heading counts emptied recipes, but no name that's left out or unused"
 test "a pantry that can't be used is named" with scenarios {
   with_tool(() => {
     expect run_command("pesto --pantry x") == refusal(2, "\"x\": no such file or folder")
-    expect run_command("pesto --pantry bad")
-      == refusal(1, "bad, line 2: {problems.Problem.no_ingredients.message()}")
+    expect run_command("pesto --pantry bad") == refused_line("bad, line 2", :no_ingredients)
 
     write_file("pantry.txt", "onion: scallion\nscallion: spring onion\n")
     expect run_command("--pantry pantry.txt --names", input: "onion, egg\n")
@@ -547,24 +548,19 @@ test "an ingredient that's spelled three ways doesn't pair with itself" with sce
     "Sauce: 2 tomatoes, diced, 200 ml passata, 1 tomato (green), a pinch of salt\nBrine: salt\n"
   with_tool(() => {
     write_file("pantry.txt", "tomato: passata\n-: salt\n")
-    expect run_command("--bare --pantry pantry.txt -n 1 -o poster.svg", input: recipes)
-      == CommandResult {
-        stderr: "pairing-blocks: no pair qualifies, so try a lower --together or --overlap\n",
-      }
-
-    poster = read_file("poster.svg") else panic("the poster wasn't saved")
+    poster = saved_poster("--bare --pantry pantry.txt -n 1", recipes, no_pair_hint)
     expect poster.contains("2 recipes · 0 of 1 ingredient paired")
   })
 }
 
-const sample_recipes: [u8] = embed "../examples/as_written.txt"
-const sample_cookbook: [u8] = embed "../examples/recipes.txt"
+const as_written: [u8] = embed "../examples/as_written.txt"
+const sample_recipes: [u8] = embed "../examples/recipes.txt"
 const sample_pantry: [u8] = embed "../examples/pantry.txt"
 
 test "the example in README.md prints what it shows" with scenarios {
   with_tool(() => {
     write_file("pantry.txt", sample_pantry)
-    expect run_command("--bare --pantry pantry.txt --names", input: sample_recipes) == listed([
+    expect run_command("--bare --pantry pantry.txt --names", input: as_written) == listed([
       "2 | egg | 2 large eggs, 1 egg",
       "2 | tomato | 200 ml passata, 3 ripe tomatoes (cut small)",
       "1 | 5 spice | 2 tsp 5 spice",
@@ -581,11 +577,6 @@ fn grids_on(poster: Str) -> List<Text> {
     rows = card.lines().filter(line => line.contains("<text class='row'"))
     rows.map(row => copy row.trim_suffix("</text>").cut_last('>').1 else "").sorted().join(", ")
   })
-}
-
-fn saved_poster(arguments: Str, recipes: [u8]) -> Text {
-  expect run_command("{arguments} -o poster.svg", input: recipes) == CommandResult {}
-  read_file("poster.svg") else panic("the poster wasn't saved")
 }
 
 const ring = "basil, tomato\ntomato, garlic\ngarlic, olive oil\nolive oil, basil\ngarlic, ginger\n"
@@ -621,23 +612,23 @@ test "the ingredients that aren't chosen are still clustered" with scenarios {
   })
 }
 
-fn expect_refused(arguments: Str, recipes: Str, reason: Str) {
-  expect run_command("{arguments} -n 1 -o poster.svg", input: recipes)
-    == refusal(2, "--grid: {reason}")
-  expect read_file("poster.svg") is none
-}
+fn bad_grid(reason: Str) -> CommandResult { refusal(2, "--grid: {reason}") }
 
 const sauce = "Sauce: basil, garlic, tomato, onion, oregano\n"
 
 test "a grid needs three ingredients, and can't share one" with scenarios {
   with_tool(() => {
     too_few = "has fewer than three ingredients"
-    expect_refused("--grid 'basil, BASIL, garlic'", sauce, "\"basil, garlic\" {too_few}")
-    expect_refused("--grid ''", sauce, "\"\" {too_few}")
     expect_refused(
-      "--grid 'basil, garlic, tomato' --grid 'onion, oregano, tomato'",
+      "--grid 'basil, BASIL, garlic' -n 1",
       sauce,
-      "\"tomato\" can't be in two grids",
+      bad_grid("\"basil, garlic\" {too_few}"),
+    )
+    expect_refused("--grid '' -n 1", sauce, bad_grid("\"\" {too_few}"))
+    expect_refused(
+      "--grid 'basil, garlic, tomato' --grid 'onion, oregano, tomato' -n 1",
+      sauce,
+      bad_grid("\"tomato\" can't be in two grids"),
     )
   })
 }
@@ -647,25 +638,30 @@ test "a grid's names aren't shortened or looked up in the pantry" with scenarios
   with_tool(() => {
     write_file("pantry.txt", "tomato: passata\n-: salt\nsaffron\n")
     expect_refused(
-      "--bare --pantry pantry.txt --grid 'basil, garlic, onion, {name}'",
+      "--bare --pantry pantry.txt --grid 'basil, garlic, onion, {name}' -n 1",
       "Bake: basil, garlic, passata, onion, 2 eggs, salt\n",
-      "\"{name}\" isn't one of your ingredients (--names lists them)",
+      bad_grid("\"{name}\" isn't one of your ingredients (--names lists them)"),
     )
 
     expect_refused(
-      "--bare --grid 'basil, garlic, tomato, onion, 2 eggs'",
+      "--bare --grid 'basil, garlic, tomato, onion, 2 eggs' -n 1",
       "Bake: basil, garlic, tomato, onion, 2 eggs\n",
-      "\"2 eggs\" isn't one of your ingredients (--names lists them)",
+      bad_grid("\"2 eggs\" isn't one of your ingredients (--names lists them)"),
     )
   })
 }
 
 test "an ingredient with no pairing can't be chosen, and that's the only message" with scenarios {
   with_tool(() => {
-    reason = "\"saffron\" has no qualifying pairing, so try a lower --together or --overlap"
+    unpaired =
+      bad_grid("\"saffron\" has no qualifying pairing, so try a lower --together or --overlap")
     with_tea = sauce + "Tea: saffron\n"
-    expect_refused("--grid 'basil, garlic, tomato, onion, oregano, saffron'", with_tea, reason)
-    expect_refused("--grid 'saffron, mint, sage'", "saffron\nmint\nsage\n", reason)
+    expect_refused(
+      "--grid 'basil, garlic, tomato, onion, oregano, saffron' -n 1",
+      with_tea,
+      unpaired,
+    )
+    expect_refused("--grid 'saffron, mint, sage' -n 1", "saffron\nmint\nsage\n", unpaired)
   })
 }
 
@@ -673,7 +669,7 @@ test "a chosen grid has to meet the density, and is told which one it would meet
   with_tool(() => {
     grid = "--grid 'basil, tomato, garlic, olive oil'"
     sparse = "\"basil, tomato, garlic, olive oil\" has only 4 of its 6 possible pairings"
-    expect_refused("{grid} -d 67", ring, "{sparse}, so try --density 66")
+    expect_refused("{grid} -d 67 -n 1", ring, bad_grid("{sparse}, so try --density 66"))
     expect saved_poster("{grid} -d 66 -n 1", ring).contains(">4 of 6</text>")
 
     empty = saved_poster("--grid 'tomato, olive oil, ginger' -d 0 -n 1", ring)
@@ -685,7 +681,7 @@ test "a refused grid prints no poster, and leaves the old one" with scenarios {
   with_tool(() => {
     before = saved_poster("-n 1", pesto)
     expect run_command("pesto -n 1 --grid 'basil (torn, garlic' {each("", "-o poster.svg")}")
-      == refusal(2, "--grid: a bracket is still open at the end of \"basil (torn, garlic\"")
+      == bad_grid("a bracket is still open at the end of \"basil (torn, garlic\"")
     expect read_file("poster.svg") == before
   })
 }
@@ -700,7 +696,7 @@ test "--names ignores --grid" with scenarios {
 
 test "olive oil joins the sample's grid of tomato, basil and garlic" with scenarios {
   with_tool(() => {
-    poster = saved_poster("--grid 'tomato, basil, garlic, olive oil'", sample_cookbook)
+    poster = saved_poster("--grid 'tomato, basil, garlic, olive oil'", sample_recipes)
     expect grids_on(poster)[0] == "basil, garlic, olive oil, tomato"
   })
 }
@@ -716,7 +712,7 @@ test "thresholds that are met exactly are met" with scenarios {
 test "a missing folder is reported after a bad line, and before a bad --grid" with scenarios {
   with_tool(() => {
     expect run_command("-n 1 -o nofolder/p.svg", input: pesto + "Toast:\n")
-      == refusal(1, "standard input, line 2: {problems.Problem.no_ingredients.message()}")
+      == refused_line("standard input, line 2", :no_ingredients)
 
     result = run_command("--grid 'basil, saffron' -n 1 -o nofolder/p.svg", input: pesto)
     expect result.exit_code == 3 and result.stdout == "" and result.stderr.contains("nofolder")

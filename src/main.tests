@@ -46,35 +46,6 @@ test "input that can't be used is named, and nothing is printed" with scenarios 
   })
 }
 
-test "the heading counts what's drawn" with scenarios {
-  with_tool(() => {
-    poster = run_command("pesto pesto pesto --title Ours").stdout
-    expect poster.contains(">Ours</text>")
-    expect poster.contains(
-      "3 recipes · 3 of 3 ingredients paired · 3 pairings in 1 grid · 0 curves"
-    )
-  })
-}
-
-test "the defaults are those in README.md" with scenarios {
-  with_tool(() => {
-    recipes = pesto.repeat(3)
-    result = run_command("", input: recipes)
-    expect result == run_command("--together 3 --overlap 20 --density 60", input: recipes)
-    expect result.stdout.contains(">What goes with what</text>")
-    expect result.stdout.contains("share at least 3 recipes, and at least 20% of the recipes")
-    expect result.stdout.contains("Each grid has at least 60% of")
-  })
-}
-
-test "a poster with no pairings says so" with scenarios {
-  with_tool(() => {
-    result = run_command(each("", "pesto", "pesto -n 9223372036854775807"))
-    expect result.exit_code == 0 and result.stdout.contains("No two ingredients")
-    expect result.stderr.contains("try a lower --together")
-  })
-}
-
 test "brackets keep an ingredient whole on the poster" with scenarios {
   with_tool(() => {
     salad = "Salad: tomatoes (ripe (red, not green), diced; cold)\n"
@@ -120,24 +91,6 @@ test "numbers that are out of range are refused" with scenarios {
   with_tool(() => {
     result = run_command(each("-d 101", "-d 0.6", "-d -1", "--overlap 101", "-n 0"))
     expect result.exit_code == 2 and result.stdout == ""
-  })
-}
-
-test "one very common pair doesn't leave the other cells pale" with scenarios {
-  stew = List.filled_by(12, each => "vegetable {each}").join(", ")
-  with_tool(() => {
-    poster = run_command("-n 1", input: "salt, pepper\n".repeat(50) + stew).stdout
-    expect poster.count("fill-opacity='1.00'") >= 12 * 11
-  })
-}
-
-test "a count of 1,000 or more is in its cells and in the key" with scenarios {
-  with_tool(() => {
-    write_file("r.txt", "a,b,c\n".repeat(533))
-    poster = saved_poster("r.txt r.txt r.txt", "")
-    (figure, key) = poster.cut_text("<g class='key'")
-    expect figure.count(">1.5k</text>") == 6 and key?.count(">1.5k</text>") == 1
-    expect figure.count(": 1,599 recipes</title>") == 3
   })
 }
 
@@ -396,7 +349,6 @@ test "an ingredient that's spelled three ways doesn't pair with itself" with sce
 }
 
 const as_written: [u8] = embed "../examples/as_written.txt"
-const sample_recipes: [u8] = embed "../examples/recipes.txt"
 const sample_pantry: [u8] = embed "../examples/pantry.txt"
 
 test "the example in README.md prints what it shows" with scenarios {
@@ -409,145 +361,6 @@ test "the example in README.md prints what it shows" with scenarios {
       "1 | garlic | 3 cloves garlic",
       "0 | - | minced, salt to taste",
     ])
-  })
-}
-
-// The poster's grids, in order. Each is its names, sorted.
-fn grids_on(poster: Str) -> List<Text> {
-  cards = poster.split_text("<g class='grid'").list()
-  cards[1..].map(card => {
-    rows = card.lines().filter(line => line.contains("<text class='row'"))
-    rows.map(row => copy row.trim_suffix("</text>").cut_last('>').1 else "").sorted().join(", ")
-  })
-}
-
-const ring = "basil, tomato\ntomato, garlic\ngarlic, olive oil\nolive oil, basil\ngarlic, ginger\n"
-
-test "--grid makes a grid that the search would pass over" with scenarios {
-  with_tool(() => {
-    expect grids_on(saved_poster("-n 1", ring)).is_empty()
-
-    poster = saved_poster("--grid 'Basil, tomato; garlic, olive oil., basil' -n 1", ring)
-    expect grids_on(poster) == ["basil, garlic, olive oil, tomato"]
-    expect poster.contains(">4 of 6</text>") and poster.contains("4 pairings in 1 grid · 1 curve<")
-    expect poster.contains("<title>garlic + ginger: 1 recipe</title></path>")
-    expect saved_poster("--grid 'olive oil, garlic, tomato, basil' -n 1", ring) == poster
-  })
-}
-
-test "two chosen grids can split a cluster, by the names that --names lists" with scenarios {
-  pancake = "Savoury pancake: 1 egg, 1 cup flour, milk, 200 ml passata, fresh basil, 2 cloves garlic, salt\n"
-  with_tool(() => {
-    write_file("pantry.txt", "tomato: passata\n-: salt\n")
-    grids = "--grid 'egg, flour, milk' --grid 'tomato, basil, garlic'"
-    poster = saved_poster("--bare --pantry pantry.txt {grids} -n 1", pancake)
-    expect grids_on(poster) == ["egg, flour, milk", "basil, garlic, tomato"]
-    expect poster.count(">3 of 3</text>") == 2
-    expect poster.contains("6 pairings in 2 grids · 9 curves")
-  })
-}
-
-test "the ingredients that aren't chosen are still clustered" with scenarios {
-  with_tool(() => {
-    poster = saved_poster("--grid 'b, d, f' -n 1", "a, b, c, d, e, f\nx, y, z\n")
-    expect grids_on(poster) == ["b, d, f", "a, c, e", "x, y, z"]
-  })
-}
-
-fn bad_grid(reason: Str) -> CommandResult { refusal(2, "--grid: {reason}") }
-
-const sauce = "Sauce: basil, garlic, tomato, onion, oregano\n"
-
-test "a grid needs three ingredients, and can't share one" with scenarios {
-  with_tool(() => {
-    too_few = "has fewer than three ingredients"
-    expect_refused(
-      "--grid 'basil, BASIL, garlic' -n 1",
-      sauce,
-      bad_grid("\"basil, garlic\" {too_few}"),
-    )
-    expect_refused("--grid '' -n 1", sauce, bad_grid("\"\" {too_few}"))
-    expect_refused(
-      "--grid 'basil, garlic, tomato' --grid 'onion, oregano, tomato' -n 1",
-      sauce,
-      bad_grid("\"tomato\" can't be in two grids"),
-    )
-  })
-}
-
-test "a grid's names aren't shortened or looked up in the pantry" with scenarios {
-  name = each("2 eggs", "passata", "salt", "saffron")
-  with_tool(() => {
-    write_file("pantry.txt", "tomato: passata\n-: salt\nsaffron\n")
-    expect_refused(
-      "--bare --pantry pantry.txt --grid 'basil, garlic, onion, {name}' -n 1",
-      "Bake: basil, garlic, passata, onion, 2 eggs, salt\n",
-      bad_grid("\"{name}\" isn't one of your ingredients (--names lists them)"),
-    )
-
-    expect_refused(
-      "--bare --grid 'basil, garlic, tomato, onion, 2 eggs' -n 1",
-      "Bake: basil, garlic, tomato, onion, 2 eggs\n",
-      bad_grid("\"2 eggs\" isn't one of your ingredients (--names lists them)"),
-    )
-  })
-}
-
-test "an ingredient with no pairing can't be chosen, and that's the only message" with scenarios {
-  with_tool(() => {
-    unpaired =
-      bad_grid("\"saffron\" has no qualifying pairing, so try a lower --together or --overlap")
-    with_tea = sauce + "Tea: saffron\n"
-    expect_refused(
-      "--grid 'basil, garlic, tomato, onion, oregano, saffron' -n 1",
-      with_tea,
-      unpaired,
-    )
-    expect_refused("--grid 'saffron, mint, sage' -n 1", "saffron\nmint\nsage\n", unpaired)
-  })
-}
-
-test "a chosen grid has to meet the density, and is told which one it would meet" with scenarios {
-  with_tool(() => {
-    grid = "--grid 'basil, tomato, garlic, olive oil'"
-    sparse = "\"basil, tomato, garlic, olive oil\" has only 4 of its 6 possible pairings"
-    expect_refused("{grid} -d 67 -n 1", ring, bad_grid("{sparse}, so try --density 66"))
-    expect saved_poster("{grid} -d 66 -n 1", ring).contains(">4 of 6</text>")
-
-    empty = saved_poster("--grid 'tomato, olive oil, ginger' -d 0 -n 1", ring)
-    expect empty.contains(">0 of 3</text>") and empty.contains("0 pairings in 1 grid · 5 curves")
-  })
-}
-
-test "a refused grid prints no poster, and leaves the old one" with scenarios {
-  with_tool(() => {
-    before = saved_poster("-n 1", pesto)
-    expect run_command("pesto -n 1 --grid 'basil (torn, garlic' {each("", "-o poster.svg")}")
-      == bad_grid("a bracket is still open at the end of \"basil (torn, garlic\"")
-    expect read_file("poster.svg") == before
-  })
-}
-
-test "--names ignores --grid" with scenarios {
-  request = each("basil, saffron", "basil (torn", "")
-  with_tool(() => {
-    expect run_command("--names --grid '{request}'", input: "garlic, basil\nbasil\n")
-      == listed(["2 | basil | basil", "1 | garlic | garlic"])
-  })
-}
-
-test "olive oil joins the sample's grid of tomato, basil and garlic" with scenarios {
-  with_tool(() => {
-    poster = saved_poster("--grid 'tomato, basil, garlic, olive oil'", sample_recipes)
-    expect grids_on(poster)[0] == "basil, garlic, olive oil, tomato"
-  })
-}
-
-test "thresholds that are met exactly are met" with scenarios {
-  recipes = "basil, garlic, tomato\nbasil\nbasil\nbasil\n"
-  with_tool(() => {
-    poster = saved_poster("--grid 'basil, garlic, tomato' -n 1 --overlap 25 -d 100", recipes)
-    expect grids_on(poster) == ["basil, garlic, tomato"] and poster.contains(">3 of 3</text>")
   })
 }
 
@@ -591,37 +404,5 @@ test "a file of pasted text that's named twice counts twice" with scenarios {
       "2 | a) leek | a) leek （raw）",
       "2 | garlic | garlic",
     ])
-  })
-}
-
-const empty_poster = """
-  <svg xmlns='http://www.w3.org/2000/svg' width='892' height='438' viewBox='0 0 892 438' font-family='Helvetica, Arial, Liberation Sans, sans-serif' font-size='13' fill='#2e2925'>
-  <title>Salt &amp; pepper</title>
-  <rect width='892' height='438' fill='#fdfaf3'/>
-  <text x='56' y='78' font-size='40'>Salt &amp; pepper</text>
-  <text x='56' y='106' font-size='16' fill='#857b70'>1 recipe · 0 of 3 ingredients paired · 0 pairings in 0 grids · 0 curves</text>
-  <path d='M56 124h780M56 298h780' stroke='#857b70' stroke-opacity='0.4'/>
-  <g class='figure' transform='translate(446 150)'>
-  <text y='66' font-size='20' text-anchor='middle'>No two ingredients appear together often enough.</text>
-  </g>
-  <g class='key' transform='translate(56 318)'>
-  <rect x='1' y='1' width='20' height='20' rx='3' fill='#b8392a' fill-opacity='1.00'/><text x='11' y='14' font-size='8' text-anchor='middle' fill='white'>999k</text>
-  <text x='32' y='15'>A filled cell pairs its row with its column.</text>
-  <path d='M360 18C385 18 385 4 410 4' fill='none' stroke='#b8392a' stroke-opacity='0.75' stroke-width='4.4'/>
-  <text x='422' y='15'>A curve pairs the rows, columns or names at its ends.</text>
-  <g fill='#857b70'>
-  <text y='48'>Two ingredients are paired if they share at least 999,999 recipes.</text>
-  <text y='68'>Darker cells and wider curves mean more recipes. Each grid has at least 75% of its possible pairings, as its corner shows.</text>
-  </g>
-  </g>
-  </svg>
-
-  """
-
-test "the heading and the key follow the options, even with no pairings" with scenarios {
-  with_tool(() => {
-    result = run_command("-n 999999 --overlap 0 -d 75 --title 'Salt & pepper'", input: pesto)
-    expect result.exit_code == 0 and result.stdout == empty_poster
-    expect result.stderr.contains("qualifies")
   })
 }

@@ -63,14 +63,81 @@ cmp piped.svg err
 expect_exit 0 "$PROGRAM" in -o /dev/fd/3 3> third
 cmp piped.svg third
 
-# An output that can't be reached isn't the input's fault.
-ln -s loop loop
-for output in loop nowhere/poster.svg in/poster.svg folder "$(printf '%0300d' 0)"; do
-  expect_exit 3 "$PROGRAM" in -o "$output"
-  expect_text err "couldn't write the poster"
-  expect_exit 3 "$PROGRAM" -o "$output" < in
-  cat in | expect_exit 3 "$PROGRAM" -o "$output"
-done
-
 # A device, such as a terminal, can be both the input and the output.
 expect_exit 0 "$PROGRAM" -o /dev/null < /dev/null
+
+# A bad output is reported before the drawing, which takes ten seconds or more for these recipes.
+# The crowded ones would also give a warning as it began.
+mkdir -p place/folder
+seq -f 'salt, i%g' 999 > place/slow
+seq -f 'salt, i%g' 1001 > place/crowded
+echo "<svg xmlns='http://www.w3.org/2000/svg'/>" > place/logo.svg
+: > place/pantry
+echo 'Toast:' > bad
+ln -s loop place/loop
+ln -s nowhere/p.svg place/astray
+ln -s folder place/shortcut
+ls -AR place > listing
+
+# The program gets two seconds of the processor's time. Of two --out options, the last counts.
+run_briefly() (
+  ulimit -t 2
+  exec "$PROGRAM" -n 1 --overlap 0 -d 100 -o unused.svg "$@"
+)
+
+# Takes an exit code and the program's arguments. There has to be one message, and no new file.
+expect_early_refusal() {
+  refusal_code=$1
+  shift
+  expect_exit "$refusal_code" run_briefly "$@"
+  test ! -s out
+  test "$(grep -c 'pairing-blocks: ' err)" = 1
+  ls -AR place | cmp listing -
+}
+
+# An output that can't be written isn't the input's fault.
+expect_unwritable() {
+  expect_early_refusal 3 "$@"
+  expect_text err "couldn't write the poster"
+}
+
+unwritable='nowhere/p.svg nowhere/ crowded/p.svg astray folder shortcut'
+unreachable="loop $(printf '%0300d' 0)"
+for output in $unwritable $unreachable; do
+  for recipes in in place/slow place/crowded; do
+    expect_unwritable -o place/$output $recipes
+    expect_unwritable -o place/$output $recipes --pantry place/pantry
+    expect_unwritable -o place/$output < $recipes
+    cat $recipes | expect_unwritable -o place/$output
+  done
+done
+
+expect_unwritable -o nofolder/p.svg < place/slow
+expect_text err nofolder
+
+inputs='place/crowded --pantry place/pantry'
+for output in logo.svg crowded pantry; do
+  expect_early_refusal 2 -o place/$output $inputs
+done
+
+# A bad line comes first, and the check leaves no file behind if a --grid is then refused.
+for output in $unwritable logo.svg new.svg; do
+  expect_early_refusal 1 -o place/$output bad $inputs
+done
+expect_early_refusal 2 -o place/new.svg --grid salt $inputs
+
+# A file that appears during the drawing is kept. The warning comes as the drawing begins, and that
+# takes some seconds.
+awk 'BEGIN { for (n = 0; n < 4000; n++) print "a" int(n / 77) ",b" n % 77 }' > lattice
+mkfifo messages
+"$PROGRAM" -n 1 --overlap 0 -d 100 lattice -o late.svg 2> messages &
+{
+  read -r warning
+  (set -C; echo 'basil, garlic' > late.svg)
+  cat > rest
+} < messages
+expect_exit 2 wait $!
+crowded='4,000 curves will be crowded and slow to draw'
+test "$warning" = "pairing-blocks: $crowded, so try a higher --together or --overlap"
+expect_text rest "isn't a poster"
+echo 'basil, garlic' | cmp - late.svg

@@ -123,7 +123,7 @@ pub fn has_opening_tag(contents: Str) -> Bool {
 }
 
 fn draw_figure(diagram: Diagram, parts: Parts, laid_out: Layout, pen: Pen) -> Figure {
-  // This is where the proofs stop. test/read_back.py checks what's drawn from here.
+  // This is where the proofs stop. test/poster_contents.py checks what's drawn from here.
   proved require parts.has_grids_of(diagram), parts.has_curves_of(diagram)
   proved require parts.repeats_no_ingredient(), laid_out.is_of(parts)
 

@@ -11,7 +11,7 @@ from collections import Counter
 from pathlib import Path
 
 sys.dont_write_bytecode = True
-import read_back
+from helpers.posters import Limits, as_text, check_poster, draw
 
 UNITS = ("g grams kg ml l oz ounce lb pound tsp teaspoon tbsp tablespoon cup can tin slice sprig "
          "stalk handful pinch bunch pinches bunches").split()
@@ -133,12 +133,13 @@ def check(recipes, pantries, is_bare, with_poster):
         naming += ["--pantry", file]
 
     model = Model(recipes, [line for part in pantries for line in part], is_bare)
-    text = "".join(f"A dish: {', '.join(recipe)}\n" for recipe in recipes)
+    text = as_text(recipes)
     command = [os.environ["PROGRAM"], "--names", *naming]
     run = subprocess.run(command, input=text, capture_output=True, encoding="utf-8")
     assert (run.returncode, run.stdout, run.stderr) == (0, model.listed(), ""), (text, pantries, run)
     if with_poster:
-        read_back.check(model.recipes, 2, 10, 60, typed=recipes, naming=naming)
+        limits = Limits(together=2, overlap=10, density=60)
+        check_poster(draw(recipes, limits, naming), model.recipes, limits)
     return model.meaning
 
 

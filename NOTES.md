@@ -16,10 +16,10 @@
 
 ### Options, files and refusals
 - If an option other than `--pantry` or `--grid` is given twice, the last counts.
-- Only one reason is given for a refusal, with no hint or warning. It's the first of these:
+- Only one reason is given for a refusal. Unless it's only found on saving, it comes with no hint or warning, and is the first of these:
   1. A bad option.
   2. A file that's both recipes and a pantry. Only regular files are compared, and standard input only if the recipes come from it.
-  3. For each pantry and then each file of recipes, as it's opened: an `--out` that's this input or can't be looked at, then an input that can't be read, and then a bad line.
+  3. For each pantry and then each file of recipes, as it's opened: an input that can't be found, an `--out` that's this input or can't be looked at, an input that can't be read, and a bad line, in that order.
   4. An `--out` that mustn't be replaced or can't be written.
   5. A `--grid` that can't be met.
 - `--out` is checked by beginning a save and abandoning it, so a folder that can't be written to is found early too. A pipe, a device or a full disk may only fail at the end.
